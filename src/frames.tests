@@ -1,0 +1,43 @@
+const start = Position { salt: 7, offset: 12 }
+
+fn framed(payloads: [List<u8>]) -> List<u8> {
+  var bytes = List<u8>()
+  for payload in payloads { bytes.extend(encode(payload, start.after(bytes.size))) }
+  bytes
+}
+
+fn payloads_in(bytes: [u8]) -> List<List<u8>> {
+  scan(bytes, start).frames.map(frame => copy frame.payload)
+}
+
+test "frames read back" (payloads: List<List<u8>>) {
+  bytes = framed(payloads)
+  expect payloads_in(bytes) == payloads
+  expect scan(bytes, start).end == start.after(bytes.size)
+}
+
+test "a torn last frame is left out" (first: List<u8>, second: List<u8>, cut: u16, zeros: Bool) {
+  var bytes = framed([first, second + [1]])
+  (whole, size) = (framed([first]).size, bytes.size)
+  bytes.truncate(whole + Int(cut) % (size - whole))
+  if zeros { bytes.grow_to(size, 0) }
+  expect payloads_in(bytes) == [first]
+  expect scan(bytes, start).end == start.after(whole)
+}
+
+test "any flipped bit before the last frame is damage" {
+  var bytes = framed([copy "one".bytes, []])
+  bytes[each(0..19)] ^= u8(1) << each(0..8)
+  expect scan(bytes, start) fails Damaged { offset: 12 }
+}
+
+test "a frame doesn't count in another file, or at another offset" {
+  elsewhere = each(Position { ..start, salt: 8 }, start.after(1))
+  expect payloads_in(encode("one", elsewhere)).is_empty()
+}
+
+test "a file has to begin with the header" {
+  expect first_position(file_header(7)) == start
+  expect first_position(file_header(7)[..each(0..12)]) fails Damaged { .. }
+  expect first_position("id,amount\nA1,5\n") fails Damaged { offset: 0 }
+}
