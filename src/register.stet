@@ -3,6 +3,7 @@
 // Every change has two halves. `decide` checks a Request and works out an Entry, and `apply`
 // carries the Entry out. Entries are what's saved, so reading a file takes the same path as the
 // edits did.
+import bytes { Bytes }
 import ./columns as layout { Column }
 import ./refusals { Refusal }
 import ./values { Value }
@@ -11,6 +12,8 @@ import ./values { Value }
 pub type Cells = List<Value>
 
 pub type Register { pub readonly columns: List<Column>, pub readonly records: Map<Text, Cells> }
+
+pub Register is Bytes { is_saved = true }
 
 pub data Field { name: Text, text: Text }
 
