@@ -1,0 +1,51 @@
+// The command line. The comments on these types are its help.
+import cli
+import system
+import ./columns { Column }
+import ./register { Field }
+
+// Keeps grant award records in a folder, and changes their columns while they're in use.
+pub data Arguments { folder: cli.File, command: Command }
+
+pub Arguments is cli.Cli { folder as "FOLDER", command as "COMMAND" }
+
+pub type Command =
+  | init(columns: Columns)  // start a register, with a NAME:TYPE for each column
+  // add or edit a record, with NAME=VALUE for each field
+  | put(id: Typed, fields: List<Assignment>)
+  | get(id: Typed)     // print a record
+  | delete(id: Typed)  // remove a record
+  | list               // print every record, as CSV
+
+pub type Columns = List<ColumnArgument> where it.size > 0
+
+// Text that's safe to keep. An argument in another encoding would be saved garbled.
+pub type Typed = Text where is_utf8_argument(it), "isn't UTF-8"
+
+fn is_utf8_argument(text: Str) -> Bool { system.raw_name_bytes(text) == text.bytes }
+
+pub data ColumnArgument { column: Column }
+
+pub ColumnArgument is Shown, FromText {
+  misfit = "has to be NAME:TYPE, where TYPE is text, integer, money or date"
+
+  fn text(self) -> Text { @column.spelling() }
+
+  fn read(text: Str) -> ColumnArgument? {
+    ColumnArgument { column: try Column.parse(try Typed.of(text)) }
+  }
+}
+
+pub data Assignment { field: Field }
+
+pub Assignment is Shown, FromText {
+  misfit = "has to be NAME=VALUE, in UTF-8"
+
+  fn text(self) -> Text { "{@field.name}={@field.text}" }
+
+  fn read(text: Str) -> Assignment? {
+    if not is_utf8_argument(text) { return none }
+    (name, value) = text.cut('=')
+    Assignment { field: Field { name, text: try value } }
+  }
+}
