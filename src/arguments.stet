@@ -10,12 +10,14 @@ pub data Arguments { folder: cli.File, command: Command }
 pub Arguments is cli.Cli { folder as "FOLDER", command as "COMMAND" }
 
 pub type Command =
-  | init(columns: Columns)  // start a register, with a NAME:TYPE for each column
-  // add or edit a record, with NAME=VALUE for each field
-  | put(id: Typed, fields: List<Assignment>)
-  | get(id: Typed)     // print a record
-  | delete(id: Typed)  // remove a record
-  | list               // print every record, as CSV
+  | init(columns: Columns)                    // start a register, given each NAME:TYPE
+  | put(id: Typed, fields: List<Assignment>)  // add or edit a record, given each NAME=VALUE
+  | get(id: Typed)                            // print a record
+  | delete(id: Typed)                         // remove a record
+  | list                                      // print every record, as CSV
+  | import_csv(file: cli.FileOrDash)          // put each row of a CSV file, all or nothing
+
+pub Command is cli.Cli { import_csv as "import" }
 
 pub type Columns = List<ColumnArgument> where it.size > 0
 

@@ -7,6 +7,7 @@ import io
 import system
 import ./arguments { Arguments, Command }
 import ./frames { Damaged }
+import ./imports
 import ./refusals { Refusal }
 import ./register { Field, Register, Request }
 import ./reports
@@ -22,10 +23,17 @@ fn run(folder: Path, command: Command) {
     :get(id) => print(reports.record(store.read(folder), id))
     :delete(id) => commit(folder, [:delete(id)])
     :list => print(reports.listing(store.read(folder)))
+    :import_csv(file) => import_csv(folder, io.reader_or_stdin(file.path()).read_all())
   }
 }
 
 fn put(folder: Path, id: Str, fields: [Field]) { commit(folder, [:put(id, fields)]) }
+
+fn import_csv(folder: Path, file: [u8]) {
+  requests = imports.requests(file)
+  commit(folder, requests)
+  Console.print("imported {requests.size.with_noun("record", "records")}")
+}
 
 fn commit(folder: Path, requests: [Request]) {
   var opened = store.open(folder)

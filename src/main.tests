@@ -34,7 +34,27 @@ test "a value has to fit its column" with scenarios {
   scenarios.run(main, autostart: false, () => {
     _ = output("init due:date")
     expect awards("put A1 due=3/4/27")
-      == refusal("due has to be a date such as 2027-03-04, not \"3/4/27\"")
+      == refusal("due of A1 has to be a date such as 2027-03-04, not \"3/4/27\"")
+  })
+}
+
+test "what list prints can be imported again" with scenarios {
+  with_sample(() => {
+    _ = output("put 'A \"3\"' 'recipient= two\r\nlines '")
+    listing = output("list")
+    write_file("all.csv", listing)
+    expect run_command("other init recipient:text amount:text").exit_code == 0
+    expect run_command("other import all.csv") == CommandResult { stdout: "imported 3 records\n" }
+    expect run_command("other list").stdout == listing
+  })
+}
+
+test "an import with one bad row changes nothing" with scenarios {
+  scenarios.run(main, autostart: false, () => {
+    _ = output("init amount:money")
+    expect run_command("db import -", input: "id,amount\nA1,5\nA2,TBD\n")
+      == refusal("amount of A2 has to be an amount such as 1200.50, not \"TBD\"")
+    expect output("list") == "id,amount\n"
   })
 }
 

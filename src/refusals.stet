@@ -7,7 +7,8 @@ pub type Refusal =
   | no_column(name: Text)
   | name_taken(name: Text)
   | set_twice(name: Text)
-  | misfit(Column, text: Text)
+  | misfit(id: Text, Column, text: Text)
+  | bad_import(reason: Text)
 
 pub fn Refusal.message(self) -> Text {
   match self {
@@ -16,6 +17,9 @@ pub fn Refusal.message(self) -> Text {
     :no_column(name) => "there's no column {name}"
     :name_taken(name) => "the name {name} is taken"
     :set_twice(name) => "{name} is given twice"
-    :misfit(column, text) => "{column.name} has to be {column.kind.description}, not \"{text}\""
+    :misfit(id, column, text) => {
+      "{column.name} of {id} has to be {column.kind.description}, not \"{text}\""
+    }
+    :bad_import(reason) => "the file can't be imported: {reason}"
   }
 }

@@ -58,7 +58,7 @@ fn Register.edited(self, id: Str, fields: [Field]) -> Cells {
     }
 
     column = @columns[at]
-    cells[at] = column.kind.read(field.text) else fail Refusal.misfit(column, field.text)
+    cells[at] = column.kind.read(field.text) else fail Refusal.misfit(id, column, field.text)
   }
 
   cells

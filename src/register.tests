@@ -29,7 +29,7 @@ test "a delete removes just that record" {
 test "a put with one bad field changes nothing" {
   var register = awards()
   good = field("recipient", "Ann")
-  expect register.perform(:put("A1", [good, field("amount", "TBD")])) fails :misfit(_, "TBD")
+  expect register.perform(:put("A1", [good, field("amount", "TBD")])) fails :misfit("A1", _, "TBD")
   expect register.perform(:put("A1", [good, field("due", "")])) fails :no_column("due")
   expect register.perform(:put("A1", [good, good])) fails :set_twice("recipient")
   expect register.perform(:put("", [good])) fails :blank_id
