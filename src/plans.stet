@@ -1,0 +1,86 @@
+// What a migration does to a layout, and the rules by which it converts a value.
+import ./columns { Column }
+import ./values { Kind, Value, Words }
+
+pub type Plan =
+  | add(Column, fill: Text)  // Every record gets `fill`.
+  | retype(Column)           // The column with this name gets this kind.
+  | split(source: Text, separator: Words, into: List<Column>)
+
+// What a record's new columns will hold, or why they can't be filled.
+pub type Draft = converted(List<Value>) | stuck(Problem)
+
+pub type Problem = misfit(text: Text, Kind) | wrong_parts(text: Text, found: Size, wanted: Size)
+
+// The name of the column that the new ones replace.
+pub fn Plan.source(self) -> Str? {
+  match self {
+    :add(_, _) => none
+    :retype(column) => column.name
+    :split(source, _, _) => source
+  }
+}
+
+pub fn Plan.new_columns(self) -> List<Column> {
+  match self {
+    :add(column, _) | :retype(column) => [column]
+    :split(_, _, into) => into
+  }
+}
+
+// `value` is what a record has in the source column, and is empty if there's no such column.
+pub fn Plan.convert(self, value: Value) -> Draft {
+  match self {
+    :add(column, fill) => one_cell(column.kind.read(fill), fill, column.kind)
+    :retype(column) => one_cell(retyped(value, column.kind), value.spelling(), column.kind)
+    :split(_, separator, into) => split(value.spelling(), separator, into)
+  }
+}
+
+fn one_cell(value: Value?, text: Str, kind: Kind) -> Draft {
+  if value is some(cell) { :converted([cell]) } else { :stuck(:misfit(text, kind)) }
+}
+
+// A value converts if its spelling reads as the new kind. So does an amount with no cents.
+fn retyped(value: Value, kind: Kind) -> Value? {
+  if value is :money(amount) and kind is :integer {
+    return if amount.units % 100 == 0 { some(:integer(amount.units / 100)) } else { none }
+  }
+
+  kind.read(value.spelling())
+}
+
+// There has to be exactly one part for each column, since anything else would take a guess.
+fn split(text: Str, separator: Str, into: [Column]) -> Draft {
+  if text.is_empty() { return :converted(List.filled(into.size, Value.empty)) }
+  parts = text.split_text(separator)
+  if parts.size != into.size { return :stuck(:wrong_parts(text, parts.size, into.size)) }
+
+  var cells = List<Value>()
+  for at, part in parts {
+    kind = into[at].kind
+    cells.push(kind.read(part) else return :stuck(:misfit(part, kind)))
+  }
+
+  :converted(cells)
+}
+
+pub fn Plan.description(self) -> Text {
+  match self {
+    :add(column, fill) if fill.is_empty() => "add {column.spelling()}"
+    :add(column, fill) => "add {column.spelling()} filled with \"{fill}\""
+    :retype(column) => "retype {column.name} to {column.kind.name}"
+    :split(source, separator, into) => {
+      "split {source} on \"{separator}\" into {into.map(column => column.spelling()).join(" ")}"
+    }
+  }
+}
+
+pub fn Problem.message(self) -> Text {
+  match self {
+    :misfit(text, kind) => "\"{text}\" isn't {kind.description}"
+    :wrong_parts(text, found, wanted) => {
+      "\"{text}\" has {found.with_noun("part", "parts")}, not {wanted}"
+    }
+  }
+}

@@ -1,0 +1,68 @@
+// Returns the new cells as they're spelled, or else the problem.
+fn outcome(plan: Plan, kind: Kind, text: Str) -> Text {
+  match plan.convert(kind.read(text) else panic("the test's value fits")) {
+    :converted(cells) => cells.map(cell => cell.spelling()).join("|")
+    :stuck(problem) => problem.message()
+  }
+}
+
+fn retype_outcome(from: Kind, text: Str, to: Kind) -> Text {
+  outcome(:retype(Column { name: "amount", kind: to }), from, text)
+}
+
+fn split_outcome(text: Str, second: Kind) -> Text {
+  into: List<Column> = [Column { name: "a", kind: :text }, Column { name: "b", kind: second }]
+  outcome(:split("both", ", ", into), :text, text)
+}
+
+test "an added column gets its fill" {
+  expect outcome(:add(Column { name: "paid", kind: :money }, "0"), :text, "") == "0.00"
+}
+
+test "a retype keeps the value" {
+  expect retype_outcome(:text, "$1,200.5", :money) == "1200.50"
+  expect retype_outcome(:integer, "-12", :money) == "-12.00"
+  expect retype_outcome(:money, "-12", :integer) == "-12"
+  expect retype_outcome(:date, "2027-03-04", :text) == "2027-03-04"
+  expect retype_outcome(each(Kind.all), "", each(Kind.all)) == ""
+}
+
+test "a retype never rounds, overflows or guesses" {
+  expect retype_outcome(:money, "12.50", :integer) == `"12.50" isn't a whole number such as 1200`
+  expect retype_outcome(:integer, "92233720368547759", :money).contains("isn't an amount")
+  expect retype_outcome(:integer, "20270304", :date).contains("isn't a date")
+  expect retype_outcome(:text, "007", :integer).contains("isn't a whole number")
+}
+
+test "a split needs one fitting part for each column" {
+  expect split_outcome("Lee, Ann", :text) == "Lee|Ann"
+  expect split_outcome("Lee, ", :text) == "Lee|"
+  expect split_outcome("", :date) == "|"
+  expect split_outcome("Lee, 1,200", :integer) == "Lee|1200"
+  expect split_outcome("Lee", :text) == `"Lee" has 1 part, not 2`
+  expect split_outcome("Lee, Ann, Jr", :text) == `"Lee, Ann, Jr" has 3 parts, not 2`
+  expect split_outcome("Lee, Ann", :date) == `"Ann" isn't a date such as 2027-03-04`
+}
+
+fn kind_unless_text(value: Value) -> Kind? {
+  match value {
+    :empty | :text(_) => none
+    :integer(_) => :integer
+    :money(_) => :money
+    :date(_) => :date
+  }
+}
+
+test "a number or a date that's retyped can be retyped back" (value: Value, to: Kind) {
+  from = kind_unless_text(value) else return
+  if retyped(value, to) is some(there) { expect retyped(there, from) == value }
+}
+
+test "text that's split can be joined again" (pieces: List<u8>, is_doubled: Bool) {
+  text = pieces.map(piece => if piece % 3 == 0 { "-" } else { "a" }).join("")
+  separator = if is_doubled { "--" } else { "-" }
+  into = List.filled(each(2..5), Column { name: "part", kind: :text })
+  if not text.is_empty() and split(text, separator, into) is :converted(cells) {
+    expect cells.map(cell => cell.spelling()).join(separator) == text
+  }
+}
