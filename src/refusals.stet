@@ -9,6 +9,12 @@ pub type Refusal =
   | set_twice(name: Text)
   | misfit(id: Text, Column, text: Text)
   | bad_import(reason: Text)
+  | bad_fill(Column, text: Text)
+  | same_kind(Column)
+  | too_few_parts
+  | already_migrating
+  | not_migrating
+  | out_of_order
 
 pub fn Refusal.message(self) -> Text {
   match self {
@@ -21,5 +27,11 @@ pub fn Refusal.message(self) -> Text {
       "{column.name} of {id} has to be {column.kind.description}, not \"{text}\""
     }
     :bad_import(reason) => "the file can't be imported: {reason}"
+    :bad_fill(column, text) => "the fill has to be {column.kind.description}, not \"{text}\""
+    :same_kind(column) => "{column.name} already has the type {column.kind.name}"
+    :too_few_parts => "a split needs at least two new columns"
+    :already_migrating => "a migration is under way, so run it or roll it back first"
+    :not_migrating => "no migration is under way"
+    :out_of_order => "the migration isn't at the stage for that"
   }
 }

@@ -5,13 +5,20 @@
 // edits did.
 import bytes { Bytes }
 import ./columns as layout { Column }
+import ./migrations { EndedMigration, Migration, Outcome, Stage, draft_for }
+import ./plans { Draft, Plan }
 import ./refusals { Refusal }
 import ./values { Value }
 
 // A record's values, in the order of the columns.
 pub type Cells = List<Value>
 
-pub type Register { pub readonly columns: List<Column>, pub readonly records: Map<Text, Cells> }
+pub type Register {
+  pub readonly columns: List<Column>,
+  pub readonly records: Map<Text, Cells>,
+  pub readonly migration: Migration?,
+  pub readonly history: List<EndedMigration>,
+}
 
 pub Register is Bytes { is_saved = true }
 
@@ -20,12 +27,28 @@ pub data Field { name: Text, text: Text }
 pub type Request =
   | put(id: Text, fields: List<Field>)  // Adds the record if it's new.
   | delete(id: Text)
+  | begin(Plan)
+  | advance  // Moves the migration to its next stage.
+  | backfill(id: Text)
+  | roll_back
 
-pub type Entry = put(id: Text, cells: Cells) | delete(id: Text)
+// Entries hold converted values, so a saved one means the same if the conversion rules change.
+pub type Entry =
+  | put(id: Text, cells: Cells, draft: Draft?)
+  | delete(id: Text)
+  | begin(Migration)
+  | enter(Stage)
+  | backfill(id: Text, draft: Draft)
+  | roll_back
 
 pub fn Register.new(columns: [Column]) -> Register {
   if layout.repeated_name(columns) is some(name) { fail Refusal.name_taken(name) }
-  Register { columns, records: Map() }
+  Register { columns, records: Map(), migration: none, history: [] }
+}
+
+// Whether backfill has yet to convert this record.
+pub fn Register.needs_backfill(self, id: Str) -> Bool {
+  @migration is some(migration) and @records.has(id) and not migration.drafts.has(id)
 }
 
 // Makes the change, and returns the entry to save for it.
@@ -39,13 +62,42 @@ fn Register.decide(self, request: Request) -> Entry {
   match request {
     :put(id, fields) => {
       if id.is_empty() { fail Refusal.blank_id }
-      :put(id, @edited(id, fields))
+      cells = @edited(id, fields)
+      :put(id, cells, @mirrored_draft(cells))
     }
     :delete(id) => {
       if not @records.has(id) { fail Refusal.no_record(id) }
       :delete(id)
     }
+    :begin(plan) => {
+      if @migration is not none { fail Refusal.already_migrating }
+      :begin(Migration(plan, @columns))
+    }
+    :advance => match @under_way().stage {
+      :hidden => :enter(:mirrored)
+      :mirrored => :enter(:backfilling)
+      :backfilling => fail Refusal.out_of_order
+    }
+    // The request only names the record, so there's no earlier reading of it that could be stale.
+    :backfill(id) => {
+      migration = @under_way()
+      if migration.stage is not :backfilling { fail Refusal.out_of_order }
+      cells = @records.get(id) else fail Refusal.no_record(id)
+      :backfill(id, draft_for(migration.plan, migration.start, cells))
+    }
+    :roll_back => {
+      if @migration is none { fail Refusal.not_migrating }
+      :roll_back
+    }
   }
+}
+
+fn Register.under_way(self) -> read Migration { @migration else fail Refusal.not_migrating }
+
+// What a write of these cells puts in the new columns, once writes are mirrored.
+fn Register.mirrored_draft(self, cells: [Value]) -> Draft? {
+  migration = try @migration
+  if migration.stage is :hidden { none } else { draft_for(migration.plan, migration.start, cells) }
 }
 
 // Returns the record's cells with these fields set.
@@ -67,7 +119,26 @@ fn Register.edited(self, id: Str, fields: [Field]) -> Cells {
 // The entry has to be one that `perform` returned for a register in this same state.
 pub fn Register.apply(edit self, take entry: Entry) {
   match take entry {
-    :put(id, cells) => @records[id] = cells
-    :delete(id) => _ = @records.swap_remove(id)
+    :put(id, cells, draft) => {
+      if draft is some(mirrored) { @migrating().drafts[id] = mirrored }
+      @records[id] = cells
+    }
+    :delete(id) => {
+      if edit @migration is some(migration) { _ = migration.drafts.swap_remove(id) }
+      _ = @records.swap_remove(id)
+    }
+    :begin(migration) => @migration = migration
+    :enter(stage) => @migrating().stage = stage
+    :backfill(id, draft) => @migrating().drafts[id] = draft
+    :roll_back => @end_migration(:rolled_back)
   }
+}
+
+fn Register.migrating(self) -> edit Migration {
+  @migration else panic("this entry is only made during a migration")
+}
+
+fn Register.end_migration(edit self, outcome: Outcome) {
+  @history.push(EndedMigration { plan: @migrating().plan, outcome })
+  @migration = none
 }

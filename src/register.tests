@@ -41,3 +41,62 @@ test "columns can't share a name with each other or with the id" {
   expect Register([title, title]) fails :name_taken("title")
   expect Register([Column { name: "id", kind: :text }]) fails :name_taken("id")
 }
+
+const to_integer = Plan.retype(Column { name: "amount", kind: :integer })
+
+fn Register.perform_all(edit self, requests: [Request]) {
+  for request in requests { _ = @perform(request) }
+}
+
+fn set_amount(id: Str, amount: Str) -> Request { :put(id, [field("amount", amount)]) }
+
+fn Register.draft(self, id: Str) -> Draft? { @migrating().drafts.get(id) }
+
+test "writes only reach the new columns from the mirrored stage on" {
+  var register = awards()
+  register.perform_all([:begin(to_integer), set_amount("A1", "1"), :advance, set_amount("A2", "2")])
+  expect register.needs_backfill("A1") and not register.needs_backfill("A2")
+  expect register.draft("A2") == :converted([:integer(2)])
+  expect register.shown("A2") == "|2.00"
+}
+
+test "backfill converts the latest edit, and can't bring back a deleted record" {
+  var register = awards()
+  register.perform_all([set_amount("A1", "1"), set_amount("A2", "2"), :begin(to_integer)])
+  register.perform_all([:advance, :advance, set_amount("A1", "7"), :delete("A2"), :backfill("A1")])
+  expect register.draft("A1") == :converted([:integer(7)])
+  expect register.perform(:backfill("A2")) fails :no_record("A2")
+}
+
+test "a rollback keeps the edits, and leaves nothing for the next migration to find" {
+  var register = awards()
+  register.perform_all([:begin(to_integer), :advance, set_amount("A1", "1.50"), :roll_back])
+  expect register.shown("A1") == "|1.50"
+  expect register.history == [EndedMigration { plan: to_integer, outcome: :rolled_back }]
+  register.perform_all([:begin(to_integer)])
+  expect register.needs_backfill("A1")
+}
+
+test "stages can't be skipped, and migrations can't overlap" {
+  var register = awards()
+  expect register.perform(each(Request.advance, Request.roll_back)) fails :not_migrating
+  register.perform_all([set_amount("A1", "1"), :begin(to_integer)])
+  expect register.perform(:begin(to_integer)) fails :already_migrating
+  expect register.perform(:backfill("A1")) fails :out_of_order
+}
+
+test "a plan has to suit the layout" {
+  var register = awards()
+  (amount, due) = (Column { name: "amount", kind: :money }, Column { name: "due", kind: :date })
+  expect register.perform(:begin(:add(amount, ""))) fails :name_taken("amount")
+  expect register.perform(:begin(:add(due, "soon"))) fails :bad_fill(_, "soon")
+  expect register.perform(:begin(:retype(due))) fails :no_column("due")
+  expect register.perform(:begin(:retype(amount))) fails :same_kind(_)
+  expect register.perform(:begin(:split("recipient", " ", [due]))) fails :too_few_parts
+  expect register.perform(:begin(:split("recipient", " ", [due, amount]))) fails :name_taken(
+    "amount"
+  )
+
+  // A part may take the name of the column that it came from.
+  register.perform_all([:begin(:split("amount", " ", [amount, due]))])
+}

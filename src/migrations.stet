@@ -1,0 +1,51 @@
+// A migration that's under way.
+import ./columns as layout { Column }
+import ./plans { Draft, Plan }
+import ./refusals { Refusal }
+import ./values { Value }
+
+pub table Stage | meaning: Str {
+  hidden        | "the new columns exist, unseen"
+  mirrored      | "every write keeps the new columns current"
+  backfilling   | "older records are being converted"
+}
+
+// The new columns will take the place of those in `start..end`. Until then their values are kept
+// apart from the records, in `drafts` by id, so neither backfill nor rollback can harm an edit.
+pub data Migration { plan: Plan, start: Size, end: Size, stage: Stage, drafts: Map<Text, Draft> }
+
+pub type Outcome = switched | rolled_back
+
+pub data EndedMigration { plan: Plan, outcome: Outcome }
+
+// Checks that the plan suits these columns.
+pub fn Migration.new(plan: Plan, columns: [Column]) -> Migration {
+  var start = columns.size, end = columns.size
+  if plan.source() is some(name) {
+    start = layout.position(columns, name) else fail Refusal.no_column(name)
+    end = start + 1
+  }
+
+  match plan {
+    :add(column, fill) => if column.kind.read(fill) is none { fail Refusal.bad_fill(column, fill) }
+    :retype(column) => if columns[start] == column { fail Refusal.same_kind(column) }
+    :split(_, _, into) => if into.size < 2 { fail Refusal.too_few_parts }
+  }
+
+  migration = Migration { plan, start, end, stage: :hidden, drafts: Map() }
+  if layout.repeated_name(migration.spliced(columns, plan.new_columns())) is some(name) {
+    fail Refusal.name_taken(name)
+  }
+
+  migration
+}
+
+// Returns a row of columns or cells as it will be after the switch.
+pub fn Migration.spliced<T: Copy>(self, row: [T], new: [T]) -> List<T> {
+  row[..@start] + new + row[@end..]
+}
+
+// Converts a record's cells. An added column starts past the last cell, and so has no source.
+pub fn draft_for(plan: Plan, start: Size, cells: [Value]) -> Draft {
+  plan.convert(cells.get(start) else :empty)
+}
