@@ -1,5 +1,8 @@
 // The reasons for which a request is turned down. A refused request changes nothing.
 import ./columns { Column }
+import ./plans { Problem }
+
+pub data StuckRecord { id: Text, problem: Problem }
 
 pub type Refusal =
   | blank_id
@@ -15,6 +18,7 @@ pub type Refusal =
   | already_migrating
   | not_migrating
   | out_of_order
+  | held_off(List<StuckRecord>)
 
 pub fn Refusal.message(self) -> Text {
   match self {
@@ -33,5 +37,6 @@ pub fn Refusal.message(self) -> Text {
     :already_migrating => "a migration is under way, so run it or roll it back first"
     :not_migrating => "no migration is under way"
     :out_of_order => "the migration isn't at the stage for that"
+    :held_off(stuck) => "the switch is held off by {stuck.size.with_noun("record", "records")}"
   }
 }

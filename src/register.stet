@@ -7,7 +7,7 @@ import bytes { Bytes }
 import ./columns as layout { Column }
 import ./migrations { EndedMigration, Migration, Outcome, Stage, draft_for }
 import ./plans { Draft, Plan }
-import ./refusals { Refusal }
+import ./refusals { Refusal, StuckRecord }
 import ./values { Value }
 
 // A record's values, in the order of the columns.
@@ -30,6 +30,7 @@ pub type Request =
   | begin(Plan)
   | advance  // Moves the migration to its next stage.
   | backfill(id: Text)
+  | switch  // The new columns take over, and there's no going back.
   | roll_back
 
 // Entries hold converted values, so a saved one means the same if the conversion rules change.
@@ -39,6 +40,7 @@ pub type Entry =
   | begin(Migration)
   | enter(Stage)
   | backfill(id: Text, draft: Draft)
+  | switch
   | roll_back
 
 pub fn Register.new(columns: [Column]) -> Register {
@@ -49,6 +51,16 @@ pub fn Register.new(columns: [Column]) -> Register {
 // Whether backfill has yet to convert this record.
 pub fn Register.needs_backfill(self, id: Str) -> Bool {
   @migration is some(migration) and @records.has(id) and not migration.drafts.has(id)
+}
+
+// The records that have been found not to convert, in order of id.
+pub fn Register.stuck_records(self) -> List<StuckRecord> {
+  migration = @migration else return []
+  stuck = migration.drafts.filter_map((id, draft) => {
+    if draft is :stuck(problem) { some(StuckRecord { id, problem }) } else { none }
+  })
+
+  stuck.sorted_by(record => record.id[..])
 }
 
 // Makes the change, and returns the entry to save for it.
@@ -85,6 +97,10 @@ fn Register.decide(self, request: Request) -> Entry {
       cells = @records.get(id) else fail Refusal.no_record(id)
       :backfill(id, draft_for(migration.plan, migration.start, cells))
     }
+    :switch => {
+      @check_ready()
+      :switch
+    }
     :roll_back => {
       if @migration is none { fail Refusal.not_migrating }
       :roll_back
@@ -93,6 +109,16 @@ fn Register.decide(self, request: Request) -> Entry {
 }
 
 fn Register.under_way(self) -> read Migration { @migration else fail Refusal.not_migrating }
+
+// Fails unless every record has been converted.
+fn Register.check_ready(self) {
+  migration = @under_way()
+  if migration.stage is not :backfilling { fail Refusal.out_of_order }
+  if @records.any((id, _) => @needs_backfill(id)) { fail Refusal.out_of_order }
+  if migration.drafts.any((_, draft) => draft is :stuck(_)) {
+    fail Refusal.held_off(@stuck_records())
+  }
+}
 
 // What a write of these cells puts in the new columns, once writes are mirrored.
 fn Register.mirrored_draft(self, cells: [Value]) -> Draft? {
@@ -130,8 +156,20 @@ pub fn Register.apply(edit self, take entry: Entry) {
     :begin(migration) => @migration = migration
     :enter(stage) => @migrating().stage = stage
     :backfill(id, draft) => @migrating().drafts[id] = draft
+    :switch => @switch()
     :roll_back => @end_migration(:rolled_back)
   }
+}
+
+fn Register.switch(edit self) {
+  migration = @migration else panic("a switch is only made during a migration")
+  for id, edit cells in @records {
+    some(:converted(new)) = migration.drafts.get(id) else panic("a switch waits for every record")
+    cells = migration.spliced(cells, new)
+  }
+
+  @columns = migration.spliced(@columns, migration.plan.new_columns())
+  @end_migration(:switched)
 }
 
 fn Register.migrating(self) -> edit Migration {

@@ -100,3 +100,17 @@ test "a plan has to suit the layout" {
   // A part may take the name of the column that it came from.
   register.perform_all([:begin(:split("amount", " ", [amount, due]))])
 }
+
+test "the switch waits for backfill, and then for each stuck record to be fixed or deleted" {
+  var register = awards()
+  register.perform_all([set_amount("A2", "2.50"), set_amount("A1", "1.50"), :begin(to_integer)])
+  register.perform_all([:advance, :advance, :backfill("A2")])
+  expect register.perform(:switch) fails :out_of_order
+  register.perform_all([:backfill("A1")])
+  expect register.stuck_records().map(record => record.id) == ["A1", "A2"]
+  register.perform_all([set_amount("A1", "1")])
+  expect register.perform(:switch) fails :held_off([StuckRecord { id: "A2", .. }])
+  register.perform_all([:delete("A2"), :switch])
+  expect register.shown("A1") == "|1"
+  expect register.perform(:roll_back) fails :not_migrating
+}

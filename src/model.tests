@@ -1,0 +1,182 @@
+// Compares the register with a plain model, which keeps only text and converts every record at the
+// moment of the switch, as an office would if it could close for the day.
+import bytes
+import ./columns { Column }
+import ./plans { Plan }
+import ./register { Entry, Field, Register, Request }
+import ./values { Kind }
+
+type Id = one | two | three
+
+table Word | text: Str {
+  blank    | ""
+  seven    | "7"
+  eight    | "8"
+  cents    | "7.50"
+  pair     | "7 x"
+  triple   | "x x x"
+}
+
+// Every plan is about the column "a".
+type Change = add | retype(Kind) | split
+
+type Step =
+  | put(Id, is_source: Bool, Word)
+  | delete(Id)
+  | begin(Change)
+  | advance
+  | backfill(Id)
+  | switch
+  | roll_back
+
+fn plan_for(change: Change) -> Plan {
+  match change {
+    :add => :add(Column { name: "added", kind: :money }, "8")
+    :retype(kind) => :retype(Column { name: "a", kind })
+    :split =>
+      :split("a", " ", [Column { name: "a", kind: :integer }, Column { name: "rest", kind: :text }])
+  }
+}
+
+fn request_for(step: Step) -> Request {
+  match step {
+    :put(id, is_source, word) => {
+      :put(id.name, [Field { name: if is_source { "a" } else { "b" }, text: word.text }])
+    }
+    :delete(id) => :delete(id.name)
+    :begin(change) => :begin(plan_for(change))
+    :advance => :advance
+    :backfill(id) => :backfill(id.name)
+    :switch => :switch
+    :roll_back => :roll_back
+  }
+}
+
+// How a column of this kind would show the text, for the texts that can come up here.
+fn fitted(kind: Kind, text: Str) -> Text? {
+  if text == "" or kind is :text { return text }
+  match (kind, text) {
+    (:integer, "7" | "8") | (:money, "7.00" | "7.50" | "8.00") => text
+    (:money, "7" | "8") => "{text}.00"
+    else => none
+  }
+}
+
+type Row = Map<Text, Text>
+
+data Model {
+  kinds: Map<Text, Kind> = Map.of_pairs([("a", Kind.text), ("b", Kind.text)]),
+  rows: Map<Text, Row> = Map(),
+  change: Change? = none,
+  advances: Int = 0,
+  visited: Set<Text> = Set(),  // by backfill or by a mirrored write
+}
+
+// Returns whether the step is allowed.
+fn Model.follow(edit self, step: Step) -> Bool {
+  match step {
+    :put(id, is_source, word) => {
+      name = if is_source { "a" } else { "b" }
+      text = fitted(@kinds[name], word.text) else return false
+      @rows.get_or_insert(id.name, Map.of(@kinds.keys(), column => (column, "")))[name] = text
+      if @change is not none and @advances >= 1 { @visited.add(id.name) }
+    }
+    :delete(id) => return @rows.swap_remove(id.name) is not none
+    :begin(change) => {
+      if @change is not none or not @allows(change) { return false }
+      (@change, @advances, @visited) = (change, 0, Set())
+    }
+    :advance => {
+      if @change is none or @advances == 2 { return false }
+      @advances += 1
+    }
+    :backfill(id) => {
+      if @change is none or @advances < 2 or not @rows.has(id.name) { return false }
+      @visited.add(id.name)
+    }
+    :switch => return @switch()
+    :roll_back => return @change.take() is not none
+  }
+
+  true
+}
+
+fn Model.allows(self, change: Change) -> Bool {
+  match change {
+    :add => not @kinds.has("added")
+    :retype(kind) => @kinds["a"] != kind
+    :split => not @kinds.has("rest")
+  }
+}
+
+fn Model.switch(edit self) -> Bool {
+  change = @change else return false
+  if @advances < 2 or @rows.any((id, _) => not @visited.has(id)) { return false }
+  var rows = Map<Text, Row>()
+  for id, row in @rows {
+    rows[id] = converted(row, @kinds["a"], change) else return false
+  }
+
+  match change {
+    :add => @kinds["added"] = :money
+    :retype(kind) => @kinds["a"] = kind
+    :split => (@kinds["a"], @kinds["rest"]) = (:integer, :text)
+  }
+
+  (@rows, @change) = (rows, none)
+  true
+}
+
+fn converted(take row: Row, was: Kind, change: Change) -> Row? {
+  text = copy row["a"]
+  match change {
+    :add => row["added"] = "8.00"
+    :retype(:integer) if was is :money => row["a"] = try fitted(:integer, text.trim_suffix(".00"))
+    :retype(kind) => row["a"] = try fitted(kind, text)
+    :split if text == "" => row["rest"] = ""
+    :split if text == "7 x" => (row["a"], row["rest"]) = ("7", "x")
+    :split => return none
+  }
+
+  row
+}
+
+fn rows_of(register: Register) -> Map<Text, Row> {
+  var rows = Map<Text, Row>()
+  for id, cells in register.records {
+    expect cells.size == register.columns.size
+    var row = Map<Text, Text>()
+    for at, column in register.columns { row[column.name] = cells[at].spelling() }
+    rows[id] = row
+  }
+
+  rows
+}
+
+// Random steps seldom get a migration to its end, so `finish` tries all that it takes.
+type Move = step(Step) | finish(Change)
+
+fn steps_of(move: Move) -> List<Step> {
+  match move {
+    :step(step) => [step]
+    :finish(change) => {
+      opening: List<Step> = [:begin(change), :advance, :advance]
+      opening + Id.all.map(id => Step.backfill(id)) + [:switch]
+    }
+  }
+}
+
+test "the register agrees with the model, and so does a replay of its entries" (moves: List<Move>) {
+  var register = Register([Column { name: "a", kind: :text }, Column { name: "b", kind: :text }])
+  var replayed = copy register, model = Model {}
+  for step in moves.flat_map(move => steps_of(move)) {
+    entry: Entry? = some(register.perform(request_for(step))) catch _ { none }
+    expect (entry is not none) == model.follow(step)
+    expect rows_of(register) == model.rows
+    expect register.columns.size == model.kinds.size
+    expect register.columns.all(column => model.kinds.get(column.name) == column.kind)
+
+    if entry is some(saved) { replayed.apply(saved) }
+    expect bytes.try_decode<Register>(bytes.encode(replayed)) == register
+  }
+}
