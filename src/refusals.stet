@@ -18,6 +18,8 @@ pub type Refusal =
   | already_migrating
   | not_migrating
   | out_of_order
+  | was_rolled_back(number: Size)
+  | has_switched(number: Size)
   | held_off(List<StuckRecord>)
 
 pub fn Refusal.message(self) -> Text {
@@ -37,6 +39,8 @@ pub fn Refusal.message(self) -> Text {
     :already_migrating => "a migration is under way, so run it or roll it back first"
     :not_migrating => "no migration is under way"
     :out_of_order => "the migration isn't at the stage for that"
+    :was_rolled_back(number) => "migration {number} was rolled back"
+    :has_switched(number) => "migration {number} has switched, so it can't be rolled back"
     :held_off(stuck) => "the switch is held off by {stuck.size.with_noun("record", "records")}"
   }
 }

@@ -48,6 +48,15 @@ pub fn Register.new(columns: [Column]) -> Register {
   Register { columns, records: Map(), migration: none, history: [] }
 }
 
+// Migrations are numbered from 1, in the order that they began.
+pub fn Register.latest_number(self) -> Size? {
+  count = @history.size + Int(@migration is not none)
+  if count == 0 { none } else { count }
+}
+
+// Returns none unless that migration has ended.
+pub fn Register.outcome_of(self, number: Size) -> Outcome? { @history.get(number - 1)?.outcome }
+
 // Whether backfill has yet to convert this record.
 pub fn Register.needs_backfill(self, id: Str) -> Bool {
   @migration is some(migration) and @records.has(id) and not migration.drafts.has(id)
@@ -111,7 +120,7 @@ fn Register.decide(self, request: Request) -> Entry {
 fn Register.under_way(self) -> read Migration { @migration else fail Refusal.not_migrating }
 
 // Fails unless every record has been converted.
-fn Register.check_ready(self) {
+pub fn Register.check_ready(self) {
   migration = @under_way()
   if migration.stage is not :backfilling { fail Refusal.out_of_order }
   if @records.any((id, _) => @needs_backfill(id)) { fail Refusal.out_of_order }

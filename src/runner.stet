@@ -1,0 +1,69 @@
+// Chooses a migration's next step. All progress is in the register, so a new runner resumes
+// wherever an earlier one stopped, and several may run at once.
+import ./refusals { Refusal }
+import ./register { Register, Request }
+
+pub type BatchSize = Int where it >= 1
+
+pub type Step =
+  | advance
+  | backfill(ids: List<Text>)
+  | switch
+  | stay_ready     // Only the switch is left, and it wasn't asked for.
+  | stay_switched  // Another process has made the switch.
+
+pub fn Step.requests(self) -> List<Request> {
+  match self {
+    :advance => [:advance]
+    :backfill(ids) => ids.map(id => Request.backfill(id))
+    :switch => [:switch]
+    :stay_ready | :stay_switched => []
+  }
+}
+
+// A runner keeps to the migration with its number. If that one is rolled back and another begins,
+// it mustn't carry the other past the point of no return.
+pub type Runner { number: Size, batch_size: BatchSize, may_switch: Bool, queue: List<Text> = [] }
+
+pub fn Runner.new(register: Register, batch_size: BatchSize, may_switch: Bool) -> Runner {
+  number = register.latest_number() else fail Refusal.not_migrating
+  Runner { number, batch_size, may_switch }
+}
+
+pub fn Runner.next_step(edit self, register: Register) -> Step {
+  if register.outcome_of(@number) is some(outcome) {
+    return match outcome {
+      :switched => :stay_switched
+      :rolled_back => fail Refusal.was_rolled_back(@number)
+    }
+  }
+
+  migration = register.migration else fail Refusal.not_migrating
+  if migration.stage is not :backfilling { return :advance }
+  batch = @next_batch(register)
+  if not batch.is_empty() { return :backfill(batch) }
+  register.check_ready()
+  if @may_switch { :switch } else { :stay_ready }
+}
+
+// Mirrored writes never leave a record unconverted, so one list of the ids will do for the whole
+// backfill. Any of them may have been edited or deleted since it was made.
+fn Runner.next_batch(edit self, register: Register) -> List<Text> {
+  if @queue.is_empty() { @queue = register.records.keys().reversed() }
+  var batch = List<Text>()
+  while batch.size < @batch_size and @queue.pop() is some(id) {
+    if register.needs_backfill(id) { batch.push(id) }
+  }
+
+  batch
+}
+
+// Rolling back twice does no harm, so that it's safe to try again after a kill.
+pub fn rollback_requests(register: Register) -> List<Request> {
+  number = register.latest_number() else fail Refusal.not_migrating
+  match register.outcome_of(number) {
+    none => [:roll_back]
+    some(:rolled_back) => []
+    some(:switched) => fail Refusal.has_switched(number)
+  }
+}
