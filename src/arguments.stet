@@ -3,6 +3,8 @@ import cli
 import system
 import ./columns { Column }
 import ./register { Field }
+import ./runner { BatchSize }
+import ./values { Words }
 
 // Keeps grant award records in a folder, and changes their columns while they're in use.
 pub data Arguments { folder: cli.File, command: Command }
@@ -16,8 +18,40 @@ pub type Command =
   | delete(id: Typed)                         // remove a record
   | list                                      // print every record, as CSV
   | import_csv(file: cli.FileOrDash)          // put each row of a CSV file, all or nothing
+  | status                                    // print the layout, and how far a migration has got
+  | migrate(MigrateCommand)                   // change the columns
 
 pub Command is cli.Cli { import_csv as "import" }
+
+pub type MigrateCommand =
+  | add(column: ColumnArgument, AddOptions)               // begin adding the column NAME:TYPE
+  | retype(column: ColumnArgument)                        // begin changing a column to NAME:TYPE
+  | split(source: Typed, columns: Columns, SplitOptions)  // begin splitting SOURCE into NAME:TYPEs
+  | step(StepOptions)                                     // take one stage or batch
+  | run(RunOptions)                                       // take all the steps that are left
+  | rollback                                              // give the migration up, until the switch
+
+pub data AddOptions {
+  fill: Typed = "",  // the value that every record gets
+}
+
+pub data SplitOptions {
+  on: Separator,  // the text between the parts
+}
+
+pub type Separator = Words where is_utf8_argument(it), "isn't UTF-8"
+
+const default_batch = 1000
+
+pub data StepOptions {
+  batch: BatchSize = default_batch,  // how many records to convert at a time
+}
+
+pub data RunOptions {
+  batch: BatchSize = default_batch,  // how many records to convert at a time
+  pause: Duration = 10ms,            // how long to leave other commands between steps
+  no_switch: Bool,                   // stop while a rollback is still possible
+}
 
 pub type Columns = List<ColumnArgument> where it.size > 0
 

@@ -5,45 +5,109 @@
 import cli
 import io
 import system
-import ./arguments { Arguments, Command }
+import tasks
+import ./arguments { Arguments, Command, MigrateCommand }
 import ./frames { Damaged }
 import ./imports
+import ./plans { Plan }
 import ./refusals { Refusal }
 import ./register { Field, Register, Request }
 import ./reports
-import ./store { FolderError }
+import ./runner { Runner, Step }
+import ./store { FolderError, Store }
 
 const refused: u8 = 1
 const storage_failed: u8 = 3
+const held_off: u8 = 4
 
 fn run(folder: Path, command: Command) {
   match command {
     :init(columns) => store.create(folder, Register(columns.map(argument => argument.column)))
     :put(id, assignments) => put(folder, id, assignments.map(assignment => assignment.field))
     :get(id) => print(reports.record(store.read(folder), id))
-    :delete(id) => commit(folder, [:delete(id)])
+    :delete(id) => edit_records(folder, [:delete(id)])
     :list => print(reports.listing(store.read(folder)))
     :import_csv(file) => import_csv(folder, io.reader_or_stdin(file.path()).read_all())
+    :status => print(reports.status(store.read(folder)))
+    :migrate(action) => migrate(folder, action)
   }
 }
 
-fn put(folder: Path, id: Str, fields: [Field]) { commit(folder, [:put(id, fields)]) }
+fn put(folder: Path, id: Str, fields: [Field]) { edit_records(folder, [:put(id, fields)]) }
 
 fn import_csv(folder: Path, file: [u8]) {
   requests = imports.requests(file)
-  commit(folder, requests)
+  edit_records(folder, requests)
   Console.print("imported {requests.size.with_noun("record", "records")}")
 }
 
-fn commit(folder: Path, requests: [Request]) {
+// An edit that won't convert is saved all the same, and its author hears of it at once.
+fn edit_records(folder: Path, requests: [Request]) {
   var opened = store.open(folder)
   opened.commit(_ => requests)
+  for request in requests {
+    if request is :put(id, _) and opened.register().stuck_record(id) is some(stuck) {
+      warn("saved, but {reports.stuck_line(stuck)}")
+    }
+  }
+}
+
+fn migrate(folder: Path, action: MigrateCommand) {
+  var opened = store.open(folder)
+  match action {
+    :add(new, options) => begin(edit opened, :add(new.column, options.fill))
+    :retype(new) => begin(edit opened, :retype(new.column))
+    :split(source, into, options) => {
+      begin(edit opened, :split(source, options.on, into.map(new => new.column)))
+    }
+    :step(options) => {
+      var stepper = Runner(opened.register(), options.batch, may_switch: true)
+      _ = take_step(edit opened, edit stepper)
+    }
+    :run(options) => {
+      var stepper = Runner(opened.register(), options.batch, may_switch: not options.no_switch)
+
+      // The lock has no queue, so without a pause a waiting writer might never get its turn.
+      while not take_step(edit opened, edit stepper).is_last() { _ = tasks.sleep(options.pause) }
+    }
+    :rollback => {
+      opened.commit(register => runner.rollback_requests(register))
+      Console.print("rolled back")
+    }
+  }
+}
+
+fn begin(edit opened: Store, plan: Plan) {
+  opened.commit(_ => [:begin(plan)])
+  Console.print(reports.stage_line(opened.register()))
+}
+
+fn take_step(edit opened: Store, edit stepper: Runner) -> Step {
+  var chosen: Step? = none
+  opened.commit(register => {
+    next = stepper.next_step(register)
+    chosen = next
+    next.requests()
+  })
+
+  step = chosen else panic("a commit that succeeds has chosen its requests")
+  Console.print(reports.step_line(step, opened.register()))
+  step
 }
 
 fn print(text: Str) { io.with_stdout(add => add(text)) }
 
+fn warn(message: Str) { Log.line("awards: {system.unquoted_line(message)}") }
+
+fn report_refusal(refusal: Refusal) -> u8 {
+  :held_off(records) = refusal else return report(refused, refusal.message())
+  for stuck in records { warn(reports.stuck_line(stuck)) }
+  report(held_off, refusal.message())
+}
+
 fn report(exit_code: u8, message: Str) -> u8 {
-  io.report(exit_code, "awards: {system.unquoted_line(message)}")
+  warn(message)
+  exit_code
 }
 
 fn main() -> u8 {
@@ -51,7 +115,7 @@ fn main() -> u8 {
   folder = arguments.folder.text()
   run(arguments.folder.path(), arguments.command) catch failure {
     return match failure {
-      Refusal(refusal) => report(refused, refusal.message())
+      Refusal(refusal) => report_refusal(refusal)
       FolderError(:no_register) => report(refused, "there's no register in {folder}")
       FolderError(:already_exists) => report(refused, "there's already a register in {folder}")
       Damaged(damage) =>

@@ -58,10 +58,92 @@ test "an import with one bad row changes nothing" with scenarios {
   })
 }
 
+test "a retype, a step at a time, with reads and writes at every stage" with scenarios {
+  with_sample(() => {
+    expect output("migrate retype amount:money")
+      == "stage: hidden (the new columns exist, unseen)\n"
+    expect output("list") == sample_listing
+    _ = output("put A3 amount=3")
+    expect output("migrate step").starts_with("stage: mirrored")
+    _ = output("put A4 amount=4")
+    expect output("migrate step").starts_with("stage: backfilling")
+    expect output("migrate step --batch 1") == "progress: 2 of 4 records\n"
+    _ = output("put A2 amount=81")
+    _ = output("put A3 amount=33")
+    expect output("get A2") == "id         A2\nrecipient  Roy, Bo\namount     81\n"
+    expect output("migrate step") == "progress: 4 of 4 records\n"
+    expect output("migrate step") == "switched\n"
+    expect output("list")
+      == "id,recipient,amount\nA1,\"Lee, Ann\",1200.50\nA2,\"Roy, Bo\",81.00\nA3,,33.00\nA4,,4.00\n"
+    expect output("migrate run") == "already switched\n"
+    expect awards("migrate rollback")
+      == refusal("migration 1 has switched, so it can't be rolled back")
+  })
+}
+
+test "a split and an add put their columns in place" with scenarios {
+  with_sample(() => {
+    _ = output("migrate split recipient last:text first:text --on ', '")
+    _ = output("migrate run")
+    _ = output("migrate add state:text --fill open")
+    expect awards("put A1 state=closed") == refusal("there's no column state")
+    _ = output("migrate run")
+    _ = output("put A3 last=Wu")
+    expect output("list")
+      == "id,last,first,amount,state\nA1,Lee,Ann,\"$1,200.5\",open\nA2,Roy,Bo,80,open\nA3,Wu,,,\n"
+  })
+}
+
+test "records that won't convert are named, and hold off the switch until they're fixed"
+    with scenarios {
+  with_sample(() => {
+    first = `record A1 won't convert: "$1,200.5" isn't a whole number such as 1200`
+    second = `record A2 won't convert: "TBD" isn't a whole number such as 1200`
+    _ = output("migrate retype amount:integer")
+    outcome = awards(each("migrate run", "migrate run --no-switch"))
+    expect outcome.exit_code == 4
+    expect outcome.stderr == "awards: {first}\nawards: the switch is held off by 1 record\n"
+    expect awards("put A2 amount=TBD") == CommandResult { stderr: "awards: saved, but {second}\n" }
+    expect output("status") == """
+      columns: recipient:text amount:text
+      records: 2
+      migration 1: retype amount to integer (under way)
+      stage: backfilling (older records are being converted)
+      progress: 2 of 2 records
+      {first}
+      {second}
+
+      """
+
+    _ = output("put A1 amount=1,201")
+    expect awards("migrate step").exit_code == 4
+    _ = output("put A2 amount=")
+    expect output("migrate run") == "switched\n"
+    expect output("list") == "id,recipient,amount\nA1,\"Lee, Ann\",1201\nA2,\"Roy, Bo\",\n"
+  })
+}
+
+test "a rollback at the last moment keeps every edit as it was typed" with scenarios {
+  with_sample(() => {
+    expect awards(each("migrate run", "migrate rollback")) == refusal("no migration is under way")
+    _ = output("migrate retype amount:money")
+    expect output("migrate run --no-switch").ends_with("ready to switch\n")
+    _ = output("put A3 amount=$3")
+    for _ in 0..2 { expect output("migrate rollback") == "rolled back\n" }
+    expect output("list") == "{sample_listing}A3,,$3\n"
+    expect output("status").ends_with("migration 1: retype amount to money (rolled back)\n")
+    expect awards("migrate run") == refusal("migration 1 was rolled back")
+  })
+}
+
 test "a malformed command line exits with 2" with scenarios {
   with_sample(() => {
     for arguments in ["init", "init amount:float", "put A1 amount", "get", "frobnicate"] {
       expect awards(arguments).exit_code == 2
+    }
+
+    for arguments in ["", "run --batch 0", "split recipient a:text b:text --on ''"] {
+      expect awards("migrate {arguments}").exit_code == 2
     }
   })
 }

@@ -14,7 +14,10 @@ pub table Stage | meaning: Str {
 // apart from the records, in `drafts` by id, so neither backfill nor rollback can harm an edit.
 pub data Migration { plan: Plan, start: Size, end: Size, stage: Stage, drafts: Map<Text, Draft> }
 
-pub type Outcome = switched | rolled_back
+pub table Outcome | label: Str {
+  switched        | "switched"
+  rolled_back     | "rolled back"
+}
 
 pub data EndedMigration { plan: Plan, outcome: Outcome }
 

@@ -62,14 +62,15 @@ pub fn Register.needs_backfill(self, id: Str) -> Bool {
   @migration is some(migration) and @records.has(id) and not migration.drafts.has(id)
 }
 
-// The records that have been found not to convert, in order of id.
-pub fn Register.stuck_records(self) -> List<StuckRecord> {
-  migration = @migration else return []
-  stuck = migration.drafts.filter_map((id, draft) => {
-    if draft is :stuck(problem) { some(StuckRecord { id, problem }) } else { none }
-  })
+// Returns none unless the record has been found not to convert.
+pub fn Register.stuck_record(self, id: Str) -> StuckRecord? {
+  migration = try @migration
+  if migration.drafts.get(id) is some(:stuck(problem)) { StuckRecord { id, problem } } else { none }
+}
 
-  stuck.sorted_by(record => record.id[..])
+// In order of id.
+pub fn Register.stuck_records(self) -> List<StuckRecord> {
+  @records.filter_map((id, _) => @stuck_record(id)).sorted_by(stuck => stuck.id[..])
 }
 
 // Makes the change, and returns the entry to save for it.

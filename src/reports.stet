@@ -1,9 +1,11 @@
 // What the commands print about a register.
 import csv
+import printf
 import unicode
 import ./columns { id_name }
-import ./refusals { Refusal }
+import ./refusals { Refusal, StuckRecord }
 import ./register { Register }
+import ./runner { Step }
 
 // One record for a person to read, with a line for each column.
 pub fn record(register: Register, id: Str) -> Text {
@@ -27,4 +29,49 @@ pub fn listing(register: Register) -> Text {
   }
 
   writer.take_text()
+}
+
+pub fn status(register: Register) -> Text {
+  var lines: List<Text> = [
+    "columns: {register.columns.map(column => column.spelling()).join(" ")}",
+    "records: {register.records.size}",
+  ]
+  for index, ended in register.history {
+    lines.push("migration {index + 1}: {ended.plan.description()} ({ended.outcome.label})")
+  }
+
+  if register.migration is some(migration) {
+    lines.push("migration {register.history.size + 1}: {migration.plan.description()} (under way)")
+    lines.push(stage_line(register))
+    lines.push(progress_line(register))
+    for stuck in register.stuck_records() { lines.push(stuck_line(stuck)) }
+  }
+
+  lines.map(line => "{printf.replace_control_chars(line)}\n").join("")
+}
+
+// The register has to have a migration under way.
+pub fn stage_line(register: Register) -> Text {
+  stage = register.migration?.stage else panic("only a migration has a stage")
+  "stage: {stage.name} ({stage.meaning})"
+}
+
+fn progress_line(register: Register) -> Text {
+  migration = register.migration else panic("only a migration makes progress")
+  "progress: {migration.drafts.size} of {register.records.size.with_noun("record", "records")}"
+}
+
+pub fn stuck_line(stuck: StuckRecord) -> Text {
+  "record {stuck.id} won't convert: {stuck.problem.message()}"
+}
+
+// Describes a step that has just led to this register.
+pub fn step_line(step: Step, register: Register) -> Text {
+  match step {
+    :advance => stage_line(register)
+    :backfill(_) => progress_line(register)
+    :switch => "switched"
+    :stay_ready => "ready to switch"
+    :stay_switched => "already switched"
+  }
 }

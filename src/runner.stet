@@ -21,6 +21,8 @@ pub fn Step.requests(self) -> List<Request> {
   }
 }
 
+pub fn Step.is_last(self) -> Bool { self is :switch | :stay_ready | :stay_switched }
+
 // A runner keeps to the migration with its number. If that one is rolled back and another begins,
 // it mustn't carry the other past the point of no return.
 pub type Runner { number: Size, batch_size: BatchSize, may_switch: Bool, queue: List<Text> = [] }
