@@ -20,6 +20,7 @@ pub type Command =
   | import_csv(file: cli.FileOrDash)          // put each row of a CSV file, all or nothing
   | status                                    // print the layout, and how far a migration has got
   | migrate(MigrateCommand)                   // change the columns
+  | compact                                   // shrink the log to what's current
 
 pub Command is cli.Cli { import_csv as "import" }
 

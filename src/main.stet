@@ -30,6 +30,10 @@ fn run(folder: Path, command: Command) {
     :import_csv(file) => import_csv(folder, io.reader_or_stdin(file.path()).read_all())
     :status => print(reports.status(store.read(folder)))
     :migrate(action) => migrate(folder, action)
+    :compact => {
+      var opened = store.open(folder)
+      opened.compact()
+    }
   }
 }
 

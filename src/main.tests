@@ -136,6 +136,18 @@ test "a rollback at the last moment keeps every edit as it was typed" with scena
   })
 }
 
+test "compacting keeps a migration's progress" with scenarios {
+  with_sample(() => {
+    _ = output("migrate retype amount:money")
+    for _ in 0..each(0..=4) { _ = output("migrate step --batch 1") }
+    status = output("status")
+    expect output("compact") == ""
+    expect (output("status"), output("list")) == (status, sample_listing)
+    _ = output("migrate run")
+    expect output("get A1").ends_with(" 1200.50\n")
+  })
+}
+
 test "a malformed command line exits with 2" with scenarios {
   with_sample(() => {
     for arguments in ["init", "init amount:float", "put A1 amount", "get", "frobnicate"] {

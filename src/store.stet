@@ -96,15 +96,7 @@ pub fn Store.register(self) -> read Register { @replica.register }
 // Nobody else can write in between. When this returns, the register that results is on the disk.
 pub fn Store.commit<E>(edit self, choose: fn(Register) -> List<Request> fails E) {
   _turn = take_turn(@folder)
-
-  // A failure from here on leaves no bookmark, so the next turn discards a half-changed replica.
-  var log = io.open_appender(log_path(@folder), @bookmark.take())
-  match log.change {
-    :same => {}
-    :grown(_) => @replica.catch_up(log.file.reader(at: @replica.end.offset).read_all())
-    :other => @replica = Replica.of_file(log.file.read_all())
-  }
-
+  var log = @open_log()
   var entries = List<Entry>()
   for request in choose(@replica.register) { entries.push(@replica.register.perform(request)) }
 
@@ -117,6 +109,26 @@ pub fn Store.commit<E>(edit self, choose: fn(Register) -> List<Request> fails E)
   }
 
   @bookmark = log.into_bookmark()
+}
+
+// Replaces the log with a snapshot, which drops old edits and the columns that have been replaced.
+pub fn Store.compact(edit self) {
+  _turn = take_turn(@folder)
+  _ = @open_log()
+  io.save(log_path(@folder), snapshot_file(@replica.register))
+}
+
+// Brings the replica up to date, during a turn. It uses up the bookmark, so unless the turn ends
+// well and leaves another, the next one reads the whole file and discards a half-changed replica.
+fn Store.open_log(edit self) -> io.Appender {
+  log = io.open_appender(log_path(@folder), @bookmark.take())
+  match log.change {
+    :same => {}
+    :grown(_) => @replica.catch_up(log.file.reader(at: @replica.end.offset).read_all())
+    :other => @replica = Replica.of_file(log.file.read_all())
+  }
+
+  log
 }
 
 fn add_frame(edit log: io.Appender, edit end: Position, payload: [u8]) {

@@ -68,3 +68,14 @@ test "a register is neither made by accident nor made twice" {
   _ = new_store()
   expect new_store() fails FolderError.already_exists
 }
+
+test "compacting keeps other stores' commits, and they carry on afterward" {
+  var first = new_store(), second = open("db")
+  for _ in 0..20 { second.put("A1") }
+  before = log_bytes().size
+  first.compact()
+  expect log_bytes().size < before / 4
+  second.put("A2")
+  first.put("A3")
+  expect saved_ids() == ["A1", "A2", "A3"]
+}
