@@ -1,0 +1,99 @@
+// The real main under kills, power cuts, a failing disk and other processes.
+import tasks
+import server/scenarios { check_all_or_nothing, check_concurrent, power_loss, write_file }
+import ./helpers { awards, create_sample, output }
+import ./main as tool
+
+const reads: List<Text> = ["db list", "db status"]
+
+// Sets up the sample, with a retype of its amounts that has taken this many steps of one record.
+fn with_migration(steps: Int, scene: fn()) {
+  scenarios.run(tool.main, autostart: false, () => {
+    create_sample()
+    write_file("rows.csv", "id,amount\nA1,11\nA3,33\n")
+    _ = output("migrate retype amount:money")
+    for _ in 0..steps { _ = output("migrate step --batch 1") }
+    scene()
+  })
+}
+
+table Change | steps_before: Int | arguments: Str {
+  put        | 3                 | "put A1 amount=7"
+  delete     | 3                 | "delete A2"
+  import_csv | 1                 | "import rows.csv"
+  advance    | 0                 | "migrate step"
+  backfill   | 2                 | "migrate step"
+  switch     | 4                 | "migrate step"
+  roll_back  | 3                 | "migrate rollback"
+  compact    | 3                 | "compact"
+}
+
+test "whatever fails, a change is made whole or not at all" with scenarios {
+  change = each(Change.all)
+  with_migration(change.steps_before, () => {
+    check_all_or_nothing("db {change.arguments}", reads: reads, ignored_files: ["db/awards.log"])
+  })
+}
+
+test "whatever fails, init makes a whole register or none" with scenarios {
+  scenarios.run(tool.main, autostart: false, () => {
+    check_all_or_nothing("db init amount:money", reads: reads, ignored_files: ["db/awards.log"])
+  })
+}
+
+test "two changes at once act as if one came after the other" (first: Change, second: Change)
+    with scenarios {
+  with_migration(first.steps_before, () => {
+    check_concurrent("db {first.arguments}", "db {second.arguments}", reads: reads)
+  })
+}
+
+test "a read sees all of a change or none" (change: Change) with scenarios {
+  with_migration(change.steps_before, () => {
+    check_concurrent("db list", "db {change.arguments}", reads: reads)
+    check_concurrent("db import rows.csv", "db list", reads: reads)
+  })
+}
+
+// What a record's amount may be: the last one that was acknowledged, or one that was tried since.
+fn edit_amounts(id: Str, was: Str, amounts: [Str]) -> List<Text> {
+  var possible: List<Text> = [was]
+  for amount in amounts {
+    if awards("put {id} amount={amount}").exit_code == 0 { possible.clear() }
+    possible.push(amount)
+  }
+
+  possible
+}
+
+fn amount_of(id: Str) -> Text { output("get {id}").words().last() else "" }
+
+test "edits during an interrupted migration survive its resumption or its rollback" with scenarios {
+  wants_rollback = each(false, true)
+  with_migration(0, () => {
+    _ = output("put A1 amount=1")
+    run = if wants_rollback { "migrate run --batch 1 --no-switch" } else { "migrate run --batch 1" }
+    (_, first, second) = simulate(
+      () => tasks.all(
+        () => awards(run),
+        () => edit_amounts("A1", "1", ["2", "3"]),
+        () => edit_amounts("A2", "80", ["81"]),
+      )
+    )
+
+    _ = output(if wants_rollback { "migrate rollback" } else { "migrate run" })
+    power_loss()
+    cents = if wants_rollback { "" } else { ".00" }
+    expect first.any(amount => amount_of("A1") == "{amount}{cents}")
+    expect second.any(amount => amount_of("A2") == "{amount}{cents}")
+  })
+}
+
+test "two runners, a writer and a compaction can share a migration" with scenarios {
+  with_migration(0, () => {
+    commands = ["migrate run --batch 1", "migrate run", "put A1 amount=7", "compact"]
+    outcomes = simulate(only: [], () => tasks.map(commands, command => awards(command)))
+    expect outcomes.all(outcome => outcome.exit_code == 0)
+    expect output("list") == "id,recipient,amount\nA1,\"Lee, Ann\",7.00\nA2,\"Roy, Bo\",80.00\n"
+  })
+}
