@@ -34,7 +34,7 @@ pub fn listing(register: Register) -> Text {
 pub fn status(register: Register) -> Text {
   var lines: List<Text> = [
     "columns: {register.columns.map(column => column.spelling()).join(" ")}",
-    "records: {register.records.size}",
+    "records: {register.records.size.with_commas()}",
   ]
   for index, ended in register.history {
     lines.push("migration {index + 1}: {ended.plan.description()} ({ended.outcome.label})")
@@ -58,7 +58,8 @@ pub fn stage_line(register: Register) -> Text {
 
 fn progress_line(register: Register) -> Text {
   migration = register.migration else panic("only a migration makes progress")
-  "progress: {migration.drafts.size} of {register.records.size.with_noun("record", "records")}"
+  total = register.records.size.with_noun("record", "records")
+  "progress: {migration.drafts.size.with_commas()} of {total}"
 }
 
 pub fn stuck_line(stuck: StuckRecord) -> Text {
