@@ -43,6 +43,11 @@ pub fn Migration.new(plan: Plan, columns: [Column]) -> Migration {
   migration
 }
 
+// `now` is `row` with `new` in place of the replaced columns, and the rest as they were.
+pub spec fn Migration.is_splice(self, now: [Value], row: [Value], new: [Value]) -> Bool {
+  @start <= row.size and @end <= row.size and now == row[..@start] + new + row[@end..]
+}
+
 // Returns a row of columns or cells as it will be after the switch.
 pub fn Migration.spliced<T: Copy>(self, row: [T], new: [T]) -> List<T> {
   row[..@start] + new + row[@end..]

@@ -43,7 +43,18 @@ pub type Entry =
   | switch
   | roll_back
 
+// No draft is stale: each is the conversion of what its record holds now.
+pub spec fn Register.drafts_are_current(self) -> Bool {
+  migration = @migration else return true
+  (migration.stage is not :hidden or migration.drafts.is_empty())
+    and every id, draft in migration.drafts {
+      @records.get(id) is some(cells) and draft == draft_for(migration.plan, migration.start, cells)
+    }
+}
+
 pub fn Register.new(columns: [Column]) -> Register {
+  claim if succeeds { result.drafts_are_current() }
+
   if layout.repeated_name(columns) is some(name) { fail Refusal.name_taken(name) }
   Register { columns, records: Map(), migration: none, history: [] }
 }
@@ -75,12 +86,70 @@ pub fn Register.stuck_records(self) -> List<StuckRecord> {
 
 // Makes the change, and returns the entry to save for it.
 pub fn Register.perform(edit self, request: Request) -> Entry {
+  claim if fails { identical(self, old self) }
+  claim if (old self).drafts_are_current() { @drafts_are_current() }
+
+  // Short of the switch, nothing that a migration does can be seen in the records.
+  claim if request is not :switch { @columns == old @columns }
+  claim if request is :begin(_) | :advance | :backfill(_) | :roll_back {
+    identical(@records, old @records)
+  }
+
+  // An edit touches only its own record.
+  claim if request is :put(id, _) | :delete(id) {
+    every other: Text {
+      other == id or @records.get(other) == (old @records).get(other)
+    }
+  }
+
+  // A migration that's under way can always be rolled back, and one that has switched can't.
+  claim if request is :roll_back {
+    succeeds == (old @migration is not none) and @migration is none
+  }
+
+  claim if request is :switch and succeeds { @migration is none }
+
+  // The switch keeps every record, with the conversion of its latest value in the new columns.
+  claim if request is :switch and succeeds and (old self).drafts_are_current() {
+    old @migration is some(migration)
+      and @records.size == old @records.size
+      and every id, cells in old @records {
+        draft_for(migration.plan, migration.start, cells) is :converted(new)
+          and @records.get(id) is some(now)
+          and migration.is_splice(now, cells, new)
+      }
+  }
+
   entry = @decide(request)
   @apply(entry)
   entry
 }
 
+// The entry was made for the register as it is now, and not for an earlier state of it.
+spec fn Register.is_fresh(self, entry: Entry) -> Bool {
+  migration = @migration
+    else return entry is :put(_, _, none) | :delete(_)
+      or (entry is :begin(new) and new.drafts.is_empty())
+
+  match entry {
+    :put(_, _, none) => migration.stage is :hidden
+    :put(_, cells, some(draft)) => {
+      migration.stage is not :hidden and draft == draft_for(migration.plan, migration.start, cells)
+    }
+    :backfill(id, draft) => {
+      migration.stage is not :hidden
+        and @records.get(id) is some(cells)
+        and draft == draft_for(migration.plan, migration.start, cells)
+    }
+    :enter(stage) => stage is not :hidden
+    :begin(_) => false
+    :delete(_) | :switch | :roll_back => true
+  }
+}
+
 fn Register.decide(self, request: Request) -> Entry {
+  claim if succeeds { @is_fresh(result) }
+
   match request {
     :put(id, fields) => {
       if id.is_empty() { fail Refusal.blank_id }
@@ -154,6 +223,10 @@ fn Register.edited(self, id: Str, fields: [Field]) -> Cells {
 
 // The entry has to be one that `perform` returned for a register in this same state.
 pub fn Register.apply(edit self, take entry: Entry) {
+  claim if (old self).drafts_are_current() and (old self).is_fresh(old entry) {
+    @drafts_are_current()
+  }
+
   match take entry {
     :put(id, cells, draft) => {
       if draft is some(mirrored) { @migrating().drafts[id] = mirrored }
@@ -172,6 +245,13 @@ pub fn Register.apply(edit self, take entry: Entry) {
 }
 
 fn Register.switch(edit self) {
+  claim @migration is none and @records.size == old @records.size
+  claim old @migration is some(migration) and every id, cells in old @records {
+    migration.drafts.get(id) is some(:converted(new))
+      and @records.get(id) is some(now)
+      and migration.is_splice(now, cells, new)
+  }
+
   migration = @migration else panic("a switch is only made during a migration")
   for id, edit cells in @records {
     some(:converted(new)) = migration.drafts.get(id) else panic("a switch waits for every record")
