@@ -1,6 +1,6 @@
 // What a migration does to a layout, and the rules by which it converts a value.
 import ./columns { Column }
-import ./values { Kind, Value, Words }
+import ./values { Dollars, Kind, Value, Words }
 
 pub type Plan =
   | add(Column, fill: Text)  // Every record gets `fill`.
@@ -30,6 +30,18 @@ pub fn Plan.new_columns(self) -> List<Column> {
 
 // `value` is what a record has in the source column, and is empty if there's no such column.
 pub fn Plan.convert(self, value: Value) -> Draft {
+  // Each new column gets one value of its own kind.
+  claim if result is :converted(cells) {
+    cells.size == @new_columns().size
+      and every at in 0..cells.size { cells[at].has_kind(@new_columns()[at].kind) }
+  }
+
+  // A retype between whole numbers and money neither gains nor loses a cent.
+  claim if self is :retype(_) and result is :converted([cell]) {
+    (if value is :money(amount) and cell is :integer(number) { amount.units == number * 100 })
+      and (if value is :integer(number) and cell is :money(amount) { amount.units == number * 100 })
+  }
+
   match self {
     :add(column, fill) => one_cell(column.kind.read(fill), fill, column.kind)
     :retype(column) => one_cell(retyped(value, column.kind), value.spelling(), column.kind)
@@ -41,17 +53,24 @@ fn one_cell(value: Value?, text: Str, kind: Kind) -> Draft {
   if value is some(cell) { :converted([cell]) } else { :stuck(:misfit(text, kind)) }
 }
 
-// A value converts if its spelling reads as the new kind. So does an amount with no cents.
+// Numbers convert if they're exactly equal, and any other value if its spelling reads as the new
+// kind.
 fn retyped(value: Value, kind: Kind) -> Value? {
-  if value is :money(amount) and kind is :integer {
-    return if amount.units % 100 == 0 { some(:integer(amount.units / 100)) } else { none }
+  match (value, kind) {
+    (:money(amount), :integer) => {
+      if amount.units % 100 == 0 { some(:integer(amount.units / 100)) } else { none }
+    }
+    (:integer(number), :money) => some(:money(Dollars.units(try number.checked_mul(100))))
+    else => kind.read(value.spelling())
   }
-
-  kind.read(value.spelling())
 }
 
 // There has to be exactly one part for each column, since anything else would take a guess.
 fn split(text: Str, separator: Str, into: [Column]) -> Draft {
+  claim if result is :converted(cells) {
+    cells.size == into.size and every at in 0..cells.size { cells[at].has_kind(into[at].kind) }
+  }
+
   if text.is_empty() { return :converted(List.filled(into.size, Value.empty)) }
   parts = text.split_text(separator)
   if parts.size != into.size { return :stuck(:wrong_parts(text, parts.size, into.size)) }

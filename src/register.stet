@@ -109,6 +109,16 @@ pub fn Register.perform(edit self, request: Request) -> Entry {
 
   claim if request is :switch and succeeds { @migration is none }
 
+  // Once every record has converted, nothing else holds off the switch.
+  claim if request is :switch
+      and old @migration is some(migration)
+      and migration.stage is :backfilling {
+    if (old self).drafts_are_current()
+        and every id, _ in old @records { migration.drafts.get(id) is some(:converted(_)) } {
+      succeeds
+    }
+  }
+
   // The switch keeps every record, with the conversion of its latest value in the new columns.
   claim if request is :switch and succeeds and (old self).drafts_are_current() {
     old @migration is some(migration)

@@ -15,6 +15,9 @@ data Transaction { entries: List<Entry> }
 
 Transaction is Bytes { is_saved = true }
 
+claim every saved: Transaction { bytes.try_decode<Transaction>(bytes.encode(saved)) == saved }
+claim every saved: Register { bytes.try_decode<Register>(bytes.encode(saved)) == saved }
+
 pub type FolderError = no_register | already_exists
 
 fn log_path(folder: Path) -> Path { "{folder}/awards.log" }

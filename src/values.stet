@@ -26,9 +26,27 @@ pub fn Value.spelling(self) -> Text {
   }
 }
 
+pub spec fn Value.has_kind(self, kind: Kind) -> Bool {
+  match self {
+    :empty => true
+    :text(_) => kind is :text
+    :integer(_) => kind is :integer
+    :money(_) => kind is :money
+    :date(_) => kind is :date
+  }
+}
+
 // Returns none unless the text plainly stands for one value of this kind. Nothing is rounded,
 // trimmed or guessed.
 pub fn Kind.read(self, text: Str) -> Value? {
+  // Nothing turns into a blank, and whatever is read has this kind.
+  claim (result is some(:empty)) == text.is_empty()
+  claim if result is some(value) { value.has_kind(self) }
+
+  // Text and dates are kept to the letter.
+  claim if result is some(:text(words)) { words == text }
+  claim if result is some(:date(day)) { day.text() == text }
+
   if text.is_empty() { return some(:empty) }
   match self {
     :text => some(:text(text))
