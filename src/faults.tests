@@ -6,6 +6,9 @@ import ./main as tool
 
 const reads: List<Text> = ["db list", "db status"]
 
+// Their bytes differ from run to run, so they're compared by what `reads` print.
+const salted_files: List<Text> = ["db/awards.log", "db/awards.end"]
+
 // Sets up the sample, with a retype of its amounts that has taken this many steps of one record.
 fn with_migration(steps: Int, scene: fn()) {
   scenarios.run(tool.main, autostart: false, () => {
@@ -31,13 +34,13 @@ table Change | steps_before: Int | arguments: Str {
 test "whatever fails, a change is made whole or not at all" with scenarios {
   change = each(Change.all)
   with_migration(change.steps_before, () => {
-    check_all_or_nothing("db {change.arguments}", reads: reads, ignored_files: ["db/awards.log"])
+    check_all_or_nothing("db {change.arguments}", reads: reads, ignored_files: salted_files)
   })
 }
 
 test "whatever fails, init makes a whole register or none" with scenarios {
   scenarios.run(tool.main, autostart: false, () => {
-    check_all_or_nothing("db init amount:money", reads: reads, ignored_files: ["db/awards.log"])
+    check_all_or_nothing("db init amount:money", reads: reads, ignored_files: salted_files)
   })
 }
 

@@ -7,6 +7,7 @@
 // Numbers are little-endian, and checksums are CRC-32C. A header's checksum also covers the file's
 // random salt and the frame's offset. So a frame only counts where it was written, and not if it
 // turns up in a payload, or among the old bytes that a power cut can leave at the end of a file.
+import bytes { Bytes }
 import crc
 
 const magic = "awards1\n"
@@ -15,6 +16,8 @@ const frame_header_size = 16
 
 // Where a frame starts: in which file, and how far into it.
 pub data Position { salt: u32, offset: Size }
+
+pub Position is Bytes { is_saved = true }
 
 pub data Damaged { offset: Size }
 
@@ -41,34 +44,32 @@ fn header_checksum(size_and_checksum: [u8], at: Position) -> u32 {
   crc.crc32c(crc.crc32c(at.salt, u64(at.offset).le_bytes()), size_and_checksum)
 }
 
-// Returns the payload of the frame that `bytes` begins with, if it's whole.
-fn decode(bytes: [u8], at: Position) -> [u8]? {
-  size = try bytes.le64(0)
-  if bytes.size < frame_header_size or size > u64(bytes.size - frame_header_size) { return none }
-  if bytes.le32(12) != header_checksum(bytes[..12], at) { return none }
-  payload = bytes[frame_header_size..frame_header_size + Int(size)]
-  if bytes.le32(8) == crc.crc32c(0, payload) { payload } else { none }
+// Returns the payload of the frame that `data` begins with, if it's whole.
+fn decode(data: [u8], at: Position) -> [u8]? {
+  size = try data.le64(0)
+  if data.size < frame_header_size or size > u64(data.size - frame_header_size) { return none }
+  if data.le32(12) != header_checksum(data[..12], at) { return none }
+  payload = data[frame_header_size..frame_header_size + Int(size)]
+  if data.le32(8) == crc.crc32c(0, payload) { payload } else { none }
 }
 
 pub data Frame { offset: Size, payload: [u8] }
 pub data Scan { frames: List<Frame>, end: Position }
 
-// Finds the whole frames in `bytes`, which are a file's from `start` to its end.
+// Finds the whole frames in `data`, which is a file's contents from `start` to its end.
 //
 // A writer syncs the file before it adds a frame, so a crash can tear only the last one. If a whole
 // frame comes anywhere after a broken one, the broken one was damaged later.
-pub fn scan(bytes: [u8], start: Position) -> Scan {
+pub fn scan(data: [u8], start: Position) -> Scan {
   var frames = List<Frame>(), used = 0
-  while decode(bytes[used..], start.after(used)) is some(payload) {
+  while decode(data[used..], start.after(used)) is some(payload) {
     frames.push(Frame { offset: start.offset + used, payload })
     used += frame_header_size + payload.size
   }
 
   end = start.after(used)
-  for later in used + 1..bytes.size {
-    if decode(bytes[later..], start.after(later)) is not none {
-      fail Damaged { offset: end.offset }
-    }
+  for later in used + 1..data.size {
+    if decode(data[later..], start.after(later)) is not none { fail Damaged { offset: end.offset } }
   }
 
   Scan { frames, end }

@@ -1,34 +1,34 @@
 const start = Position { salt: 7, offset: 12 }
 
 fn framed(payloads: [List<u8>]) -> List<u8> {
-  var bytes = List<u8>()
-  for payload in payloads { bytes.extend(encode(payload, start.after(bytes.size))) }
-  bytes
+  var file = List<u8>()
+  for payload in payloads { file.extend(encode(payload, start.after(file.size))) }
+  file
 }
 
-fn payloads_in(bytes: [u8]) -> List<List<u8>> {
-  scan(bytes, start).frames.map(frame => copy frame.payload)
+fn payloads_in(file: [u8]) -> List<List<u8>> {
+  scan(file, start).frames.map(frame => copy frame.payload)
 }
 
 test "frames read back" (payloads: List<List<u8>>) {
-  bytes = framed(payloads)
-  expect payloads_in(bytes) == payloads
-  expect scan(bytes, start).end == start.after(bytes.size)
+  file = framed(payloads)
+  expect payloads_in(file) == payloads
+  expect scan(file, start).end == start.after(file.size)
 }
 
 test "a torn last frame is left out" (first: List<u8>, second: List<u8>, cut: u16, zeros: Bool) {
-  var bytes = framed([first, second + [1]])
-  (whole, size) = (framed([first]).size, bytes.size)
-  bytes.truncate(whole + Int(cut) % (size - whole))
-  if zeros { bytes.grow_to(size, 0) }
-  expect payloads_in(bytes) == [first]
-  expect scan(bytes, start).end == start.after(whole)
+  var file = framed([first, second + [1]])
+  (whole, size) = (framed([first]).size, file.size)
+  file.truncate(whole + Int(cut) % (size - whole))
+  if zeros { file.grow_to(size, 0) }
+  expect payloads_in(file) == [first]
+  expect scan(file, start).end == start.after(whole)
 }
 
 test "any flipped bit before the last frame is damage" {
-  var bytes = framed([copy "one".bytes, []])
-  bytes[each(0..19)] ^= u8(1) << each(0..8)
-  expect scan(bytes, start) fails Damaged { offset: 12 }
+  var file = framed([copy "one".bytes, []])
+  file[each(0..19)] ^= u8(1) << each(0..8)
+  expect scan(file, start) fails Damaged { offset: 12 }
 }
 
 test "a frame doesn't count in another file, or at another offset" {

@@ -122,6 +122,7 @@ fn main() -> u8 {
       Refusal(refusal) => report_refusal(refusal)
       FolderError(:no_register) => report(refused, "there's no register in {folder}")
       FolderError(:already_exists) => report(refused, "there's already a register in {folder}")
+      FolderError(:damaged_end) => report(storage_failed, "awards.end in {folder} is damaged")
       Damaged(damage) =>
         report(storage_failed, "the log in {folder} is damaged at byte {damage.offset}")
       io.Error(error) => report(storage_failed, error.text())

@@ -1,8 +1,8 @@
 // Keeps a register in a folder, which any number of processes may use at once.
 //
-// The folder has one file of frames. The first frame is a snapshot of the register, and each later
-// one is either a transaction or an empty seal. A seal follows each transaction before that is
-// acknowledged, so that damage to the last one isn't mistaken for a torn write.
+// awards.log is a file of frames. The first is a snapshot of the register, and each later one is a
+// transaction. awards.end says how far the log has been acknowledged, so that a log that has lost
+// its end isn't mistaken for one with a torn write.
 //
 // Processes take turns by a lock on the folder, which ends with its process. They hold it to copy
 // the file's bytes or to add a transaction, and decode the bulk of the file without it.
@@ -18,9 +18,16 @@ Transaction is Bytes { is_saved = true }
 claim every saved: Transaction { bytes.try_decode<Transaction>(bytes.encode(saved)) == saved }
 claim every saved: Register { bytes.try_decode<Register>(bytes.encode(saved)) == saved }
 
-pub type FolderError = no_register | already_exists
+pub type FolderError = no_register | already_exists | damaged_end
 
 fn log_path(folder: Path) -> Path { "{folder}/awards.log" }
+fn end_path(folder: Path) -> Path { "{folder}/awards.end" }
+
+// Returns none before the first commit.
+fn acknowledged_end(folder: Path) -> Position? {
+  saved = io.read(end_path(folder)) catch io.Error { reason: :missing, .. } { return none }
+  bytes.try_decode<Position>(saved) else fail FolderError.damaged_end
+}
 
 // The register that a file holds, as far as `end`.
 type Replica { register: Register, end: Position }
@@ -42,10 +49,15 @@ fn Replica.catch_up(edit self, tail: [u8]) {
   @end = scan.end
 }
 
+// An end with another salt is from before a compaction, and says nothing about this file.
+fn Replica.check_reaches(self, acknowledged: Position?) {
+  if acknowledged is some(end) and end.salt == @end.salt and end.offset > @end.offset {
+    fail Damaged { offset: @end.offset }
+  }
+}
+
 fn Replica.replay(edit self, later: [frames.Frame]) {
   for frame in later {
-    is_seal = frame.payload.is_empty()
-    if is_seal { continue }
     transaction = bytes.try_decode<Transaction>(frame.payload)
       else fail Damaged { offset: frame.offset }
     for entry in take transaction.entries { @register.apply(entry) }
@@ -76,8 +88,11 @@ fn take_turn(folder: Path, shared: Bool = false) -> io.Lock {
 pub fn read(folder: Path) -> Register {
   turn = take_turn(folder, shared: true)
   file = io.read(log_path(folder))
+  acknowledged = acknowledged_end(folder)
   _ = take turn
-  Replica.of_file(file).register
+  replica = Replica.of_file(file)
+  replica.check_reaches(acknowledged)
+  replica.register
 }
 
 // A register that's open for writing. It only holds other processes up during a call.
@@ -107,10 +122,13 @@ pub fn Store.commit<E>(edit self, choose: fn(Register) -> List<Request> fails E)
   log.cut_to(@replica.end.offset)
   log.sync()
   if not entries.is_empty() {
-    add_frame(edit log, edit @replica.end, bytes.encode(Transaction { entries }))
-    add_frame(edit log, edit @replica.end, [])
+    frame = frames.encode(bytes.encode(Transaction { entries }), @replica.end)
+    log.add(frame)
+    log.sync()
+    @replica.end = @replica.end.after(frame.size)
   }
 
+  io.save(end_path(@folder), bytes.encode(@replica.end))
   @bookmark = log.into_bookmark()
 }
 
@@ -131,12 +149,6 @@ fn Store.open_log(edit self) -> io.Appender {
     :other => @replica = Replica.of_file(log.file.read_all())
   }
 
+  @replica.check_reaches(acknowledged_end(@folder))
   log
-}
-
-fn add_frame(edit log: io.Appender, edit end: Position, payload: [u8]) {
-  frame = frames.encode(payload, end)
-  log.add(frame)
-  log.sync()
-  end = end.after(frame.size)
 }

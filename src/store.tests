@@ -34,31 +34,41 @@ test "a transaction with a refused request leaves no trace, even in its own stor
 test "a torn transaction is ignored, and the next writer cuts it off" {
   var store = new_store()
   store.put("A1")
-  before = log_bytes().size
+  (size, end) = (log_bytes().size, io.read(end_path("db")))
   store.put("A2")
-  io.save(log_path("db"), log_bytes()[..before + each(1..24)])
+  io.save(log_path("db"), log_bytes()[..size + each(1..24)])
+  io.save(end_path("db"), end)
   expect saved_ids() == ["A1"]
   store.put("A3")
   expect saved_ids() == ["A1", "A3"]
 }
 
-test "a changed byte anywhere is reported, or else loses nothing" {
+type Damage = flipped | cut_off | zeroed_to_the_end
+
+test "damage anywhere in the log is reported, and nothing is written over it" {
   var store = new_store()
   for id in ["A1", "A2"] { store.put(id) }
-  intact = log_bytes()
-  last_seal = intact.size - 16
+  (intact, damage) = (log_bytes(), each(Damage.all))
   for at in 0..intact.size {
     var file = copy intact
-    file[at] ^= 0x10
+    if damage is :flipped { file[at] ^= 0x10 } else { file.truncate(at) }
+    if damage is :zeroed_to_the_end { file.grow_to(intact.size, 0) }
+    if file == intact { continue }
     io.save(log_path("db"), file)
-    if at < last_seal {
-      expect read("db") fails Damaged { .. }
-      expect store.put("A3") fails Damaged { .. }
-      expect log_bytes() == file
-    } else {
-      expect saved_ids() == ["A1", "A2"]
-    }
+    expect read("db") fails Damaged { .. }
+    expect store.put("A3") fails Damaged { .. }
+    expect store.compact() fails Damaged { .. }
+    expect log_bytes() == file
   }
+}
+
+test "a damaged awards.end is reported, and the log can be read without it" {
+  var store = new_store()
+  store.put("A1")
+  io.save(end_path("db"), "")
+  expect read("db") fails FolderError.damaged_end
+  io.remove(end_path("db"))
+  expect saved_ids() == ["A1"]
 }
 
 test "a register is neither made by accident nor made twice" {
