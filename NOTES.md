@@ -18,3 +18,23 @@ The spec leaves these to the builder. Each has an answer for now, which the owne
 5. A migration that was interrupted can always be resumed, or rolled back until the switch, and a
    rollback keeps every edit.
 6. A damaged file is reported, and is never passed off as fewer or different records.
+
+## Other rules
+- One migration runs at a time. One that's rolled back stops its `migrate run` with exit code 1.
+- `migrate run` after the switch, and `migrate rollback` after a rollback, succeed and change nothing,
+  so either can be repeated after a kill.
+- `put` and `import` add a record if its id is new, and otherwise set only the fields that they name.
+  `NAME=` makes a field blank.
+- An import is refused whole if a row is bad or an id appears twice.
+- Ids and column names are compared exactly. No column may be called `id`, or have `:` or `=` in its name.
+- New columns can't be read or written before the switch. A retype or a split then takes its source's
+  place, and an added column comes last.
+- `--fill` goes to every record that exists at the switch. It isn't a default for later ones.
+- A conversion keeps the value and not its spelling, so `$1,200.5` becomes `1200.50`.
+- A stuck record is fixed in the old layout. If a name has too many parts for a split, reword it, or
+  roll back and choose another separator.
+- `list` prints values exactly, in byte order of id, and doesn't mark cells that a spreadsheet would
+  run as formulas. `get` and `status` replace control characters.
+- Old and deleted values stay in the log until `compact`, which holds other commands up while it writes.
+- A damaged log is never repaired or written over. Restore the whole folder from a backup, or delete
+  `awards.end` to accept a log that has lost its last transactions.
