@@ -74,8 +74,8 @@ Proved, of the records in memory, for every request that returns:
 - The switch only happens if every record converts, and isn't refused once backfill has converted them
   all. It keeps every record, and leaves their other columns as they were.
 - Rollback is accepted exactly while a migration is under way, and the switch ends that.
-- Each converted value has its column's type. A retype between whole numbers and money keeps every
-  cent. Text that's read as text or as a date is kept to the letter, and none is read as a blank.
+- Each converted value has its column's type. A retype never blanks a value, and between whole numbers
+  and money it keeps every cent. Text that's read as text or as a date is kept to the letter.
 - A snapshot or a transaction decodes to what was encoded.
 
 Only tested:

@@ -23,6 +23,14 @@ pub data EndedMigration { plan: Plan, outcome: Outcome }
 
 // Checks that the plan suits these columns.
 pub fn Migration.new(plan: Plan, columns: [Column]) -> Migration {
+  // It replaces the column that the plan names and no other, or else adds to the end.
+  claim if succeeds {
+    result.plan == plan and match plan.source() {
+      some(name) => columns.get(result.start)?.name == name and result.end == result.start + 1
+      none => result.start == columns.size and result.end == columns.size
+    }
+  }
+
   var start = columns.size, end = columns.size
   if plan.source() is some(name) {
     start = layout.position(columns, name) else fail Refusal.no_column(name)
@@ -44,7 +52,7 @@ pub fn Migration.new(plan: Plan, columns: [Column]) -> Migration {
 }
 
 // `now` is `row` with `new` in place of the replaced columns, and the rest as they were.
-pub spec fn Migration.is_splice(self, now: [Value], row: [Value], new: [Value]) -> Bool {
+pub spec fn Migration.is_splice<T: Exact + Equal>(self, now: [T], row: [T], new: [T]) -> Bool {
   @start <= row.size and @end <= row.size and now == row[..@start] + new + row[@end..]
 }
 

@@ -36,6 +36,11 @@ pub fn Plan.convert(self, value: Value) -> Draft {
       and every at in 0..cells.size { cells[at].has_kind(@new_columns()[at].kind) }
   }
 
+  // A retype neither blanks a value nor makes one up.
+  claim if self is :retype(_) and result is :converted([cell]) {
+    (cell is :empty) == (value is :empty)
+  }
+
   // A retype between whole numbers and money neither gains nor loses a cent.
   claim if self is :retype(_) and result is :converted([cell]) {
     (if value is :money(amount) and cell is :integer(number) { amount.units == number * 100 })

@@ -119,6 +119,11 @@ pub fn Register.perform(edit self, request: Request) -> Entry {
     }
   }
 
+  claim if request is :switch and succeeds {
+    old @migration is some(migration)
+      and migration.is_splice(@columns, old @columns, migration.plan.new_columns())
+  }
+
   // The switch keeps every record, with the conversion of its latest value in the new columns.
   claim if request is :switch and succeeds and (old self).drafts_are_current() {
     old @migration is some(migration)
@@ -256,6 +261,8 @@ pub fn Register.apply(edit self, take entry: Entry) {
 
 fn Register.switch(edit self) {
   claim @migration is none and @records.size == old @records.size
+  claim old @migration is some(migration)
+    and migration.is_splice(@columns, old @columns, migration.plan.new_columns())
   claim old @migration is some(migration) and every id, cells in old @records {
     migration.drafts.get(id) is some(:converted(new))
       and @records.get(id) is some(now)
