@@ -170,6 +170,21 @@ test "a damaged log exits with 3" with scenarios {
   })
 }
 
+test "no command takes a log that has lost its end for an earlier register" with scenarios {
+  with_sample(() => {
+    earlier = read_file_bytes("db/awards.log") else panic("init made it")
+    _ = output("migrate retype amount:money")
+    write_file("db/awards.log", earlier)
+    write_file("rows.csv", "id,amount\nA3,3\n")
+    reads = ["list", "status", "get A1"]
+    edits = ["put A3", "delete A1", "import rows.csv", "compact"]
+    migrations = ["migrate add due:date", "migrate step", "migrate run", "migrate rollback"]
+    stderr = "awards: the log in db is damaged at byte {earlier.size}\n"
+    expect awards(each(reads[..] + edits + migrations)) == CommandResult { exit_code: 3, stderr }
+    expect read_file_bytes("db/awards.log") == earlier
+  })
+}
+
 test "a reader that goes away ends the tool with 141" with scenarios {
   with_sample(() => {
     process = start_command("db list")

@@ -102,9 +102,12 @@ pub fn open(folder: Path) -> Store {
   turn = take_turn(folder)
   log = io.open_appender(log_path(folder))
   file = log.file.read_all()
+  acknowledged = acknowledged_end(folder)
   bookmark = log.into_bookmark()
   _ = take turn
-  Store { folder, replica: Replica.of_file(file), bookmark }
+  replica = Replica.of_file(file)
+  replica.check_reaches(acknowledged)
+  Store { folder, replica, bookmark }
 }
 
 // The register as this store's last turn left it.

@@ -56,6 +56,7 @@ test "damage anywhere in the log is reported, and nothing is written over it" {
     if file == intact { continue }
     io.save(log_path("db"), file)
     expect read("db") fails Damaged { .. }
+    expect open("db") fails Damaged { .. }
     expect store.put("A3") fails Damaged { .. }
     expect store.compact() fails Damaged { .. }
     expect log_bytes() == file
