@@ -60,8 +60,8 @@ record is edited or deleted, and `status` lists those records. Any column may be
 
 ## Files
 The folder holds `awards.log`, which is a snapshot followed by checksummed transactions, and
-`awards.end`, which says how much of the log has been acknowledged. src/frames.stet and src/store.stet
-describe them. The log grows until `compact` is run.
+`awards.end`, a checksummed note of how much of the log has been acknowledged. src/frames.stet and
+src/store.stet describe them. The log grows until `compact` is run.
 
 Each command reads the whole log into memory. A read or an edit takes about 0.03 s with 100,000
 records, and 0.3 s and 450 MB with a million.

@@ -45,7 +45,7 @@ fn header_checksum(size_and_checksum: [u8], at: Position) -> u32 {
 }
 
 // Returns the payload of the frame that `data` begins with, if it's whole.
-fn decode(data: [u8], at: Position) -> [u8]? {
+pub fn decode(data: [u8], at: Position) -> [u8]? {
   size = try data.le64(0)
   if data.size < frame_header_size or size > u64(data.size - frame_header_size) { return none }
   if data.le32(12) != header_checksum(data[..12], at) { return none }

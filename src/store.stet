@@ -23,10 +23,20 @@ pub type FolderError = no_register | already_exists | damaged_end
 fn log_path(folder: Path) -> Path { "{folder}/awards.log" }
 fn end_path(folder: Path) -> Path { "{folder}/awards.end" }
 
+// awards.end is one frame with nothing before it.
+const end_file_start = Position { salt: 0, offset: 0 }
+
+fn acknowledge(folder: Path, end: Position) {
+  io.save(end_path(folder), frames.encode(bytes.encode(end), end_file_start))
+}
+
 // Returns none before the first commit.
 fn acknowledged_end(folder: Path) -> Position? {
   saved = io.read(end_path(folder)) catch io.Error { reason: :missing, .. } { return none }
-  bytes.try_decode<Position>(saved) else fail FolderError.damaged_end
+
+  // Earlier versions saved the position with no frame around it.
+  payload = frames.decode(saved, end_file_start) else saved
+  bytes.try_decode<Position>(payload) else fail FolderError.damaged_end
 }
 
 // The register that a file holds, as far as `end`.
@@ -131,7 +141,7 @@ pub fn Store.commit<E>(edit self, choose: fn(Register) -> List<Request> fails E)
     @replica.end = @replica.end.after(frame.size)
   }
 
-  io.save(end_path(@folder), bytes.encode(@replica.end))
+  acknowledge(@folder, @replica.end)
   @bookmark = log.into_bookmark()
 }
 

@@ -72,6 +72,31 @@ test "a damaged awards.end is reported, and the log can be read without it" {
   expect saved_ids() == ["A1"]
 }
 
+test "any flipped bit or lost byte in awards.end is blamed on that file" {
+  var store = new_store()
+  store.put("A1")
+  intact = io.read(end_path("db"))
+  for at in 0..intact.size {
+    io.save(end_path("db"), intact[..at])
+    expect read("db") fails FolderError.damaged_end
+    for bit in 0..8 {
+      var file = copy intact
+      file[at] ^= u8(1) << bit
+      io.save(end_path("db"), file)
+      expect read("db") fails FolderError.damaged_end
+    }
+  }
+}
+
+test "an awards.end from before it had a checksum still guards the log" {
+  var store = new_store()
+  store.put("A1")
+  io.save(end_path("db"), bytes.encode(store.replica.end))
+  expect saved_ids() == ["A1"]
+  io.save(log_path("db"), log_bytes()[..log_bytes().size - 1])
+  expect read("db") fails Damaged { .. }
+}
+
 test "a register is neither made by accident nor made twice" {
   io.make_folders("db")
   expect open("db") fails FolderError.no_register
