@@ -38,3 +38,5 @@ The spec leaves these to the builder. Each has an answer for now, which the owne
 - Old and deleted values stay in the log until `compact`, which holds other commands up while it writes.
 - A damaged log is never repaired or written over. Restore the whole folder from a backup, or delete
   `awards.end` to accept a log that has lost its last transactions.
+- A damaged `awards.end` stops every command too, and can be deleted. One that's left without its log
+  means that the log was lost, so even `init` exits with 3 until it's deleted.

@@ -123,6 +123,7 @@ fn main() -> u8 {
       FolderError(:no_register) => report(refused, "there's no register in {folder}")
       FolderError(:already_exists) => report(refused, "there's already a register in {folder}")
       FolderError(:damaged_end) => report(storage_failed, "awards.end in {folder} is damaged")
+      FolderError(:lost_log) => report(storage_failed, "awards.log in {folder} is missing")
       Damaged(damage) =>
         report(storage_failed, "the log in {folder} is damaged at byte {damage.offset}")
       io.Error(error) => report(storage_failed, error.text())

@@ -185,6 +185,15 @@ test "no command takes a log that has lost its end for an earlier register" with
   })
 }
 
+test "a lost log is reported, and isn't replaced by an empty one" with scenarios {
+  scenarios.run(main, autostart: false, () => {
+    write_file("db/awards.end", "")
+    expect awards(each("list", "put A1", "init amount:money"))
+      == CommandResult { exit_code: 3, stderr: "awards: awards.log in db is missing\n" }
+    expect read_file_bytes("db/awards.log") is none
+  })
+}
+
 test "a reader that goes away ends the tool with 141" with scenarios {
   with_sample(() => {
     process = start_command("db list")

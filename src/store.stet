@@ -18,7 +18,7 @@ Transaction is Bytes { is_saved = true }
 claim every saved: Transaction { bytes.try_decode<Transaction>(bytes.encode(saved)) == saved }
 claim every saved: Register { bytes.try_decode<Register>(bytes.encode(saved)) == saved }
 
-pub type FolderError = no_register | already_exists | damaged_end
+pub type FolderError = no_register | already_exists | damaged_end | lost_log
 
 fn log_path(folder: Path) -> Path { "{folder}/awards.log" }
 fn end_path(folder: Path) -> Path { "{folder}/awards.end" }
@@ -81,16 +81,24 @@ fn snapshot_file(register: Register) -> List<u8> {
   header + frames.encode(bytes.encode(register), Position { salt, offset: header.size })
 }
 
+// awards.end is only ever made after the log, so if it's there first, a missing log has been lost.
+fn has_register(folder: Path) -> Bool {
+  has_end = io.exists(end_path(folder))
+  has_log = io.exists(log_path(folder))
+  if has_end and not has_log { fail FolderError.lost_log }
+  has_log
+}
+
 pub fn create(folder: Path, register: Register) {
   io.make_folders(folder)
   _lock = io.lock("{folder}/")
-  if io.exists(log_path(folder)) { fail FolderError.already_exists }
+  if has_register(folder) { fail FolderError.already_exists }
   io.save(log_path(folder), snapshot_file(register))
 }
 
 // Opening the log to append would create it, so every way in looks first.
 fn take_turn(folder: Path, shared: Bool = false) -> io.Lock {
-  if not io.exists(log_path(folder)) { fail FolderError.no_register }
+  if not has_register(folder) { fail FolderError.no_register }
   io.lock("{folder}/", shared: shared)
 }
 
