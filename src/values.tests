@@ -45,3 +45,56 @@ test "every value reads back from its spelling" (value: Value) {
 
   expect kind.read(value.spelling()) == value
 }
+
+// A plain model of how numbers are written, which uses none of the library's parsing or printing.
+fn model_digits(text: Str) -> Int? {
+  if text.is_empty() { return none }
+  var number = 0
+  for byte in text.bytes { number = number * 10 + Int(try byte.to_digit(10)) }
+  number
+}
+
+fn model_whole(text: Str) -> Int? {
+  if text.starts_with("0") and text != "0" { return none }
+  groups = text.split(',').list()
+  is_grouped = 1 <= groups[0].size <= 3 and groups[1..].all(group => group.size == 3)
+  if groups.size == 1 or is_grouped { model_digits(groups.join("")) } else { none }
+}
+
+fn model_signed(magnitude: Int, is_negative: Bool) -> Int? {
+  if not is_negative { magnitude } else if magnitude == 0 { none } else { -magnitude }
+}
+
+fn model_integer(text: Str) -> Int? {
+  model_signed(try model_whole(text.trim_prefix("-")), text.starts_with("-"))
+}
+
+fn model_cents(text: Str) -> Int? {
+  prefix = try ["-$", "$-", "-", "$", ""].first_where(start => text.starts_with(start))
+  (dollars, fraction) = text[prefix.size..].cut('.')
+  cents = match fraction {
+    none => 0
+    some(digits) if digits.size == 1 => 10 * try model_digits(digits)
+    some(digits) if digits.size == 2 => try model_digits(digits)
+    some(_) => return none
+  }
+
+  model_signed(100 * try model_whole(dollars) + cents, prefix.has('-'))
+}
+
+test "every short jumble of digits and marks is read as the model reads it" {
+  pieces = ["0", "5", ",120", ",", ".", "-", "$", "+", "e"]
+  var texts: List<Text> = [each(pieces)]
+  for _ in 0..5 {
+    for text in texts {
+      expect (text, read_integer(text)) == (text, model_integer(text))
+      expect (text, read_money(text)?.units) == (text, model_cents(text))
+    }
+
+    texts = texts.flat_map(text => pieces.map(piece => "{text}{piece}"))
+  }
+}
+
+test "an amount of any size reads back with a dollar sign and commas" (amount: Dollars) {
+  expect Kind.money.read("${amount.text().with_commas()}") == :money(amount)
+}
