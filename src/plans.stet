@@ -47,6 +47,15 @@ pub fn Plan.convert(self, value: Value) -> Draft {
       and (if value is :integer(number) and cell is :money(amount) { amount.units == number * 100 })
   }
 
+  // Text that's retyped keeps its value, and so does a value that's retyped to text.
+  claim if self is :retype(_) and result is :converted([cell]) {
+    (if value is :text(words) { cell.is_meant_by(words) })
+      and (if cell is :text(words) { value.is_meant_by(words) })
+  }
+
+  // An added column holds what its fill stands for.
+  claim if self is :add(_, fill) and result is :converted([cell]) { cell.is_meant_by(fill) }
+
   match self {
     :add(column, fill) => one_cell(column.kind.read(fill), fill, column.kind)
     :retype(column) => one_cell(retyped(value, column.kind), value.spelling(), column.kind)

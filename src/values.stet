@@ -1,4 +1,6 @@
 // The types that a column can have, the values in them, and how those are read and written as text.
+part proofs/values
+
 import time
 
 pub type Dollars = Decimal(2)
@@ -17,6 +19,9 @@ pub table Kind | description: Str {
 
 // Returns the value's one standard spelling.
 pub fn Value.spelling(self) -> Text {
+  claim @is_meant_by(result)
+
+  proof spellings_read_back(self)
   match self {
     :empty => ""
     :text(words) => words
@@ -36,6 +41,30 @@ pub spec fn Value.has_kind(self, kind: Kind) -> Bool {
   }
 }
 
+// The text stands for this value as a person would read it. This says what a text means, and not
+// which of its spellings are accepted.
+pub spec fn Value.is_meant_by(self, text: [u8]) -> Bool {
+  match self {
+    :empty => text.size == 0
+    :text(words) => words == text
+    :integer(number) => parsed_int(without_commas(text)) == number
+    :money(amount) => cents_in(figures_in(text)) == amount.units
+    :date(day) => day.text() == text
+  }
+}
+
+pub spec fn without_commas(text: [u8]) -> [u8] { text.filter(byte => byte != ',') }
+
+pub spec fn figures_in(text: [u8]) -> [u8] { without_commas(text).filter(byte => byte != '$') }
+
+// Moves the point two places to the right, so "-12.5" is -1250.
+pub spec fn cents_in(figures: [u8]) -> Int? {
+  (dollars, after_point) = figures.cut('.')
+  cents = after_point else ""
+  if cents.size > 2 { return none }
+  parsed_int(dollars + cents + repeated_byte('0', 2 - cents.size))
+}
+
 // Returns none unless the text plainly stands for one value of this kind. Nothing is rounded,
 // trimmed or guessed.
 pub fn Kind.read(self, text: Str) -> Value? {
@@ -46,6 +75,19 @@ pub fn Kind.read(self, text: Str) -> Value? {
   // Text and dates are kept to the letter.
   claim if result is some(:text(words)) { words == text }
   claim if result is some(:date(day)) { day.text() == text }
+
+  // Whatever is read is the value that the text stands for.
+  claim if result is some(value) { value.is_meant_by(text) }
+
+  // Any text is accepted as text, and any number in its standard spelling.
+  claim if self is :text { result is not none }
+  claim every number: Int {
+    if self is :integer and text == signed_decimal(number) { result == :integer(number) }
+  }
+
+  claim every amount: Dollars {
+    if self is :money and text == fixed_point_text(amount.units, 2) { result == :money(amount) }
+  }
 
   if text.is_empty() { return some(:empty) }
   match self {
@@ -58,23 +100,44 @@ pub fn Kind.read(self, text: Str) -> Value? {
 
 // Spelling the number again refuses "1,20", and also "007", whose zeros may be part of a code.
 fn read_integer(text: Str) -> Int? {
+  claim if result is some(number) { parsed_int(without_commas(text)) == number }
+  claim every number: Int {
+    (result == number) == (text == signed_decimal(number) or text == decimal_with_commas(number))
+  }
+
+  proof commas_are_dropped(text)
+  proof integers_read_back(text)
   number = try text.replace(",", "").to_int()
   if text == "{number}" or text == number.with_commas() { number } else { none }
 }
 
 // Spelling the amount again refuses "12,50" and "1.200", which mean something else abroad.
 fn read_money(text: Str) -> Dollars? {
-  number = without_dollar_sign(text)
-  amount = try Dollars.read(number.replace(",", ""))
-  in_full = amount.text()
-  if is_short_for(number, in_full) or is_short_for(number, in_full.with_commas()) {
-    amount
-  } else {
-    none
+  claim if result is some(amount) { cents_in(figures_in(text)) == amount.units }
+  claim every cents: Int {
+    if text == fixed_point_text(cents, 2) { result?.units == cents }
   }
+
+  number = without_dollar_sign(text)
+  figures = number.replace(",", "")
+  proof commas_are_dropped(number)
+  prove every cents: Int {
+    if text == fixed_point_text(cents, 2) { figures == text and number == text }
+  } by {
+    amount_reads_back(text, cents)
+  }
+
+  amount = try Dollars.read(figures)
+  if not is_short_for(figures, amount.text()) { return none }
+  proof amount_reads_back(figures, amount.units)
+  prove figures_in(text) == figures
+  if number == figures or number == figures.with_commas() { amount } else { none }
 }
 
 fn without_dollar_sign(text: Str) -> Text {
+  claim figures_in(result) == figures_in(text)
+  claim if not text.has('$') { result == text }
+
   if text.strip_prefix("-$") is some(rest) { "-{rest}" } else { text.trim_prefix("$") }
 }
 

@@ -1,0 +1,60 @@
+// Lemmas on how numbers are written.
+part of values
+
+proof fn commas_are_dropped(text: [u8]) { claim text.replace(",", "") == without_commas(text) }
+
+proof fn integers_read_back(text: [u8]) {
+  claim every number: Int {
+    if text == signed_decimal(number) or text == decimal_with_commas(number) {
+      parsed_int(without_commas(text)) == number
+    }
+  } by {
+    decimal_without_commas(number)
+    int_reads_back(number, 0)
+  }
+}
+
+// An amount's figures mean the same with or without the zeros at the end of its cents.
+proof fn amount_reads_back(figures: [u8], cents: Int) {
+  require fixed_point_text(cents, 2) == figures
+    or fixed_point_text(cents, 2) == figures + "0"
+    or fixed_point_text(cents, 2) == figures + ".00"
+
+  claim cents_in(figures) == cents
+  claim not figures.has('$') and not figures.has(',')
+
+  spec magnitude = max(cents, -cents)
+  spec sign: [u8] = if cents < 0 { "-" } else { "" }
+  spec dollars = sign + decimal(magnitude / 100)
+  spec tens = u8(48 + magnitude % 100 / 10)
+  spec ones = u8(48 + magnitude % 10)
+  prove pow10(2) == 100
+  prove zero_padded(magnitude % 100, 2) == [tens, ones]
+  prove fixed_point_text(cents, 2) == dollars + ['.'] + [tens, ones]
+  prove not dollars.has('.')
+  decimal_back(magnitude / 100)
+  prove value_of_digits(decimal(magnitude / 100) + [tens], 10) == magnitude / 10
+  prove value_of_digits(decimal(magnitude / 100) + [tens, ones], 10) == magnitude
+  prove parsed_int(dollars + [tens, ones]) == cents
+  if fixed_point_text(cents, 2) == figures {
+    cut_join(dollars, '.', [tens, ones])
+    prove cents_in(figures) == cents
+  } else if fixed_point_text(cents, 2) == figures + "0" {
+    prove figures == dollars + ['.'] + [tens] and ones == '0'
+    cut_join(dollars, '.', [tens])
+    prove cents_in(figures) == cents
+  } else {
+    prove figures == dollars and ones == '0' and tens == '0'
+    prove cents_in(figures) == cents
+  }
+}
+
+proof fn spellings_read_back(value: Value) {
+  claim if value is :integer(number) { value.is_meant_by(signed_decimal(number)) }
+  claim if value is :money(amount) { value.is_meant_by(fixed_point_text(amount.units, 2)) }
+
+  if value is :integer(number) { integers_read_back(signed_decimal(number)) }
+  if value is :money(amount) {
+    amount_reads_back(fixed_point_text(amount.units, 2), amount.units)
+  }
+}
