@@ -31,6 +31,8 @@ The spec leaves these to the builder. Each has an answer for now, which the owne
   place, and an added column comes last.
 - `--fill` goes to every record that exists at the switch. It isn't a default for later ones.
 - A conversion keeps the value and not its spelling, so `$1,200.5` becomes `1200.50`.
+- A split works on a value as `list` prints it, and finds separators from the left, so `a---b` on `--`
+  gives `a` and `-b`.
 - A stuck record is fixed in the old layout. If a name has too many parts for a split, reword it, or
   roll back and choose another separator.
 - `list` prints values exactly, in byte order of id, and doesn't mark cells that a spreadsheet would

@@ -28,6 +28,18 @@ pub fn Plan.new_columns(self) -> List<Column> {
   }
 }
 
+// Each cell stands for one part of the text, in order, and those parts make up all of it.
+pub spec fn is_split_of(cells: [Value], text: [u8], separator: [u8]) -> Bool {
+  if text.size == 0 {
+    return every cell in cells { cell is :empty }
+  }
+
+  parts = text.text_parts(separator)
+  parts.join(separator) == text
+    and parts.size == cells.size
+    and every at in 0..cells.size { cells[at].is_meant_by(parts[at]) }
+}
+
 // `value` is what a record has in the source column, and is empty if there's no such column.
 pub fn Plan.convert(self, value: Value) -> Draft {
   // Each new column gets one value of its own kind.
@@ -55,6 +67,20 @@ pub fn Plan.convert(self, value: Value) -> Draft {
 
   // An added column holds what its fill stands for.
   claim if self is :add(_, fill) and result is :converted([cell]) { cell.is_meant_by(fill) }
+
+  // A split keeps all of its source's text, with each part in its own column.
+  claim if self is :split(_, separator, _) and result is :converted(cells) {
+    is_split_of(cells, value.spelling(), separator)
+  }
+
+  // Blanks always convert, and so does anything that's retyped to text.
+  claim if value is :empty and self is not :add(_, _) { result is :converted(_) }
+  claim if self is :retype(column) and column.kind is :text { result is :converted(_) }
+
+  // Text that a put would accept in the new column converts.
+  claim if self is :retype(column) and value is :text(words) {
+    (result is :converted(_)) == (column.kind.read(words) is not none)
+  }
 
   match self {
     :add(column, fill) => one_cell(column.kind.read(fill), fill, column.kind)
@@ -85,6 +111,17 @@ fn split(text: Str, separator: Str, into: [Column]) -> Draft {
     cells.size == into.size and every at in 0..cells.size { cells[at].has_kind(into[at].kind) }
   }
 
+  claim if result is :converted(cells) { is_split_of(cells, text, separator) }
+
+  // It's only stuck if it has the wrong number of parts, or one that doesn't fit its column.
+  claim if result is :stuck(_) {
+    pieces = text.split_text(separator)
+    text.size > 0
+      and (pieces.size != into.size
+        or any at in 0..into.size { into[at].kind.read(pieces[at]) is none })
+  }
+
+  proof parts_make_up_the_text(text, separator)
   if text.is_empty() { return :converted(List.filled(into.size, Value.empty)) }
   parts = text.split_text(separator)
   if parts.size != into.size { return :stuck(:wrong_parts(text, parts.size, into.size)) }
@@ -96,6 +133,10 @@ fn split(text: Str, separator: Str, into: [Column]) -> Draft {
   }
 
   :converted(cells)
+}
+
+proof fn parts_make_up_the_text(text: Str, separator: Str) {
+  claim text.text_parts(separator).join(separator) == text
 }
 
 pub fn Plan.description(self) -> Text {

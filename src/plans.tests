@@ -44,6 +44,18 @@ test "a split needs one fitting part for each column" {
   expect split_outcome("Lee, Ann", :date) == `"Ann" isn't a date such as 2027-03-04`
 }
 
+test "separators that overlap are found from the left" {
+  into = List.filled(2, Column { name: "part", kind: :text })
+  expect outcome(:split("both", "--", into), :text, "a---b") == "a|-b"
+}
+
+test "a number or a date is split as it's printed" {
+  into = List.filled(2, Column { name: "part", kind: :integer })
+  expect outcome(:split("amount", ".", into), :money, "$1,200.5") == "1200|50"
+  expect outcome(:split("amount", ".", into), :money, "1200.05").contains(`"05" isn't`)
+  expect outcome(:split("amount", ".", into), :money, "-0.50").contains(`"-0" isn't`)
+}
+
 fn kind_unless_text(value: Value) -> Kind? {
   match value {
     :empty | :text(_) => none
