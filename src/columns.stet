@@ -18,6 +18,11 @@ pub fn Column.parse(text: Str) -> Column? {
 pub fn Column.spelling(self) -> Text { "{@name}:{@kind.name}" }
 
 pub fn position(columns: [Column], name: Str) -> Size? {
+  claim match result {
+    some(at) => at < columns.size and columns[at].name == name
+    none => every column in columns { column.name != name }
+  }
+
   columns.find_where(column => column.name == name)
 }
 

@@ -52,6 +52,31 @@ pub spec fn Register.drafts_are_current(self) -> Bool {
     }
 }
 
+// Each field names a column that no other field does, and has text that the column accepts. The
+// migration isn't among the parameters, so it can't matter.
+pub spec fn can_set(columns: [Column], fields: [Field]) -> Bool {
+  every index, field in fields {
+    layout.position(columns, field.name) is some(at)
+      and columns[at].kind.read(field.text) is not none
+      and every earlier in 0..index { fields[earlier].name != field.name }
+  }
+}
+
+// `now` holds what each field stands for. Its other cells are as they were, or blank if it's new.
+pub spec fn is_edit(now: [Value], was: Cells?, columns: [Column], fields: [Field]) -> Bool {
+  now.size == (was?.size else columns.size)
+    and (every field in fields {
+      layout.position(columns, field.name) is some(at)
+        and now.get(at) is some(cell)
+        and cell.is_meant_by(field.text)
+    })
+    and every at, cell in now {
+      if every field in fields { columns.get(at)?.name != field.name } {
+        if was is some(cells) { cell == cells[at] } else { cell is :empty }
+      }
+    }
+}
+
 pub fn Register.new(columns: [Column]) -> Register {
   claim if succeeds { result.drafts_are_current() }
 
@@ -101,6 +126,15 @@ pub fn Register.perform(edit self, request: Request) -> Entry {
       other == id or @records.get(other) == (old @records).get(other)
     }
   }
+
+  // At every stage of a migration, an edit is accepted just as it would be without one, and it
+  // takes effect.
+  claim if request is :put(id, fields) { succeeds == (id.size > 0 and can_set(@columns, fields)) }
+  claim if request is :put(id, fields) and succeeds {
+    @records.get(id) is some(now) and is_edit(now, (old @records).get(id), @columns, fields)
+  }
+
+  claim if request is :delete(id) { succeeds == (old @records).has(id) and not @records.has(id) }
 
   // A migration that's under way can always be rolled back, and one that has switched can't.
   claim if request is :roll_back {
@@ -222,8 +256,14 @@ fn Register.mirrored_draft(self, cells: [Value]) -> Draft? {
 
 // Returns the record's cells with these fields set.
 fn Register.edited(self, id: Str, fields: [Field]) -> Cells {
+  claim succeeds == can_set(@columns, fields)
+  claim if succeeds { is_edit(result, @records.get(id), @columns, fields) }
+
   var cells = @records.get(id) else List.filled(@columns.size, Value.empty)
   for index, field in fields {
+    invariant can_set(@columns, fields[..index])
+    invariant is_edit(cells, @records.get(id), @columns, fields[..index])
+
     at = layout.position(@columns, field.name) else fail Refusal.no_column(field.name)
     if fields[..index].any(earlier => earlier.name == field.name) {
       fail Refusal.set_twice(field.name)
