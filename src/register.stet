@@ -6,7 +6,7 @@
 import bytes { Bytes }
 import ./columns as layout { Column }
 import ./migrations { EndedMigration, Migration, Outcome, Stage, draft_for }
-import ./plans { Draft, Plan }
+import ./plans { Draft, Plan, Problem }
 import ./refusals { Refusal, StuckRecord }
 import ./values { Value }
 
@@ -77,6 +77,29 @@ pub spec fn is_edit(now: [Value], was: Cells?, columns: [Column], fields: [Field
     }
 }
 
+// Backfill has nothing left to do.
+pub spec fn Register.is_backfilled(self) -> Bool {
+  @migration is some(migration)
+    and migration.stage is :backfilling
+    and every id, _ in @records { migration.drafts.has(id) }
+}
+
+// Why this record won't convert, going by what it holds now and not by its draft.
+pub spec fn Register.problem_of(self, id: Str) -> Problem? {
+  migration = try @migration
+  cells = try @records.get(id)
+  if draft_for(migration.plan, migration.start, cells) is :stuck(problem) { problem } else { none }
+}
+
+// The list has each record that won't convert, with its problem, and no other record.
+pub spec fn Register.is_held_off_by(self, named: [StuckRecord]) -> Bool {
+  named.size > 0
+    and (every stuck in named { @problem_of(stuck.id) == stuck.problem })
+    and every id, _ in @records {
+      @problem_of(id) is none or any stuck in named { stuck.id == id }
+    }
+}
+
 pub fn Register.new(columns: [Column]) -> Register {
   claim if succeeds { result.drafts_are_current() }
 
@@ -100,12 +123,19 @@ pub fn Register.needs_backfill(self, id: Str) -> Bool {
 
 // Returns none unless the record has been found not to convert.
 pub fn Register.stuck_record(self, id: Str) -> StuckRecord? {
+  claim if @drafts_are_current() and not @needs_backfill(id) { result?.problem == @problem_of(id) }
+
   migration = try @migration
   if migration.drafts.get(id) is some(:stuck(problem)) { StuckRecord { id, problem } } else { none }
 }
 
 // In order of id.
 pub fn Register.stuck_records(self) -> List<StuckRecord> {
+  claim every stuck in result { @stuck_record(stuck.id) == stuck }
+  claim every id, _ in @records {
+    if @stuck_record(id) is some(stuck) { result.has(stuck) }
+  }
+
   @records.filter_map((id, _) => @stuck_record(id)).sorted_by(stuck => stuck.id[..])
 }
 
@@ -152,6 +182,10 @@ pub fn Register.perform(edit self, request: Request) -> Entry {
       succeeds
     }
   }
+
+  // After backfill, the switch is only refused by naming exactly the records that won't convert.
+  claim if request is :switch and (old self).is_backfilled() { succeeds or fails :held_off(_) }
+  claim if (old self).drafts_are_current() and fails :held_off(named) { @is_held_off_by(named) }
 
   claim if request is :switch and succeeds {
     old @migration is some(migration)
@@ -240,6 +274,13 @@ fn Register.under_way(self) -> read Migration { @migration else fail Refusal.not
 
 // Fails unless every record has been converted.
 pub fn Register.check_ready(self) {
+  claim @is_backfilled() == (succeeds or fails :held_off(_))
+  claim if @drafts_are_current() and succeeds {
+    every id, _ in @records { @problem_of(id) is none }
+  }
+
+  claim if @drafts_are_current() and fails :held_off(named) { @is_held_off_by(named) }
+
   migration = @under_way()
   if migration.stage is not :backfilling { fail Refusal.out_of_order }
   if @records.any((id, _) => @needs_backfill(id)) { fail Refusal.out_of_order }
