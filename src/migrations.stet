@@ -21,15 +21,17 @@ pub table Outcome | label: Str {
 
 pub data EndedMigration { plan: Plan, outcome: Outcome }
 
+// It replaces the column that the plan names and no other, or else adds to the end.
+pub spec fn Migration.suits(self, columns: [Column]) -> Bool {
+  match @plan.source() {
+    some(name) => columns.get(@start)?.name == name and @end == @start + 1
+    none => @start == columns.size and @end == columns.size
+  }
+}
+
 // Checks that the plan suits these columns.
 pub fn Migration.new(plan: Plan, columns: [Column]) -> Migration {
-  // It replaces the column that the plan names and no other, or else adds to the end.
-  claim if succeeds {
-    result.plan == plan and match plan.source() {
-      some(name) => columns.get(result.start)?.name == name and result.end == result.start + 1
-      none => result.start == columns.size and result.end == columns.size
-    }
-  }
+  claim if succeeds { result.plan == plan and result.suits(columns) }
 
   var start = columns.size, end = columns.size
   if plan.source() is some(name) {

@@ -3,6 +3,8 @@
 // Every change has two halves. `decide` checks a Request and works out an Entry, and `apply`
 // carries the Entry out. Entries are what's saved, so reading a file takes the same path as the
 // edits did.
+part proofs/register
+
 import bytes { Bytes }
 import ./columns as layout { Column }
 import ./migrations { EndedMigration, Migration, Outcome, Stage, draft_for }
@@ -49,6 +51,25 @@ pub spec fn Register.drafts_are_current(self) -> Bool {
   (migration.stage is not :hidden or migration.drafts.is_empty())
     and every id, draft in migration.drafts {
       @records.get(id) is some(cells) and draft == draft_for(migration.plan, migration.start, cells)
+    }
+}
+
+// There's one value for each column, of that column's kind.
+pub spec fn fits(cells: [Value], columns: [Column]) -> Bool {
+  cells.size == columns.size and every at in 0..cells.size { cells[at].has_kind(columns[at].kind) }
+}
+
+pub spec fn draft_fits(draft: Draft, plan: Plan) -> Bool {
+  if draft is :converted(cells) { fits(cells, plan.new_columns()) }
+}
+
+// What's true of a new register, and stays true through every change.
+pub spec fn Register.is_sound(self) -> Bool {
+  @drafts_are_current()
+    and (every _, cells in @records { fits(cells, @columns) })
+    and if @migration is some(migration) {
+      migration.suits(@columns)
+        and every _, draft in migration.drafts { draft_fits(draft, migration.plan) }
     }
 }
 
@@ -101,7 +122,7 @@ pub spec fn Register.is_held_off_by(self, named: [StuckRecord]) -> Bool {
 }
 
 pub fn Register.new(columns: [Column]) -> Register {
-  claim if succeeds { result.drafts_are_current() }
+  claim if succeeds { result.is_sound() }
 
   if layout.repeated_name(columns) is some(name) { fail Refusal.name_taken(name) }
   Register { columns, records: Map(), migration: none, history: [] }
@@ -143,6 +164,7 @@ pub fn Register.stuck_records(self) -> List<StuckRecord> {
 pub fn Register.perform(edit self, request: Request) -> Entry {
   claim if fails { identical(self, old self) }
   claim if (old self).drafts_are_current() { @drafts_are_current() }
+  claim if (old self).is_sound() { @is_sound() }
 
   // Short of the switch, nothing that a migration does can be seen in the records.
   claim if request is not :switch { @columns == old @columns }
@@ -226,12 +248,25 @@ spec fn Register.is_fresh(self, entry: Entry) -> Bool {
     }
     :enter(stage) => stage is not :hidden
     :begin(_) => false
-    :delete(_) | :switch | :roll_back => true
+    :switch => every id, _ in @records { migration.drafts.get(id) is some(:converted(_)) }
+    :delete(_) | :roll_back => true
   }
+}
+
+// The entry is fresh, and what it holds fits the old columns and the new.
+spec fn Register.can_apply(self, entry: Entry) -> Bool {
+  @is_fresh(entry)
+    and (if entry is :put(_, cells, _) { fits(cells, @columns) })
+    and (if entry is :begin(migration) { migration.suits(@columns) })
+    and if entry is :put(_, _, some(draft)) | :backfill(_, draft)
+        and @migration is some(migration) {
+          draft_fits(draft, migration.plan)
+        }
 }
 
 fn Register.decide(self, request: Request) -> Entry {
   claim if succeeds { @is_fresh(result) }
+  claim if succeeds and @is_sound() { @can_apply(result) }
 
   match request {
     :put(id, fields) => {
@@ -299,6 +334,7 @@ fn Register.mirrored_draft(self, cells: [Value]) -> Draft? {
 fn Register.edited(self, id: Str, fields: [Field]) -> Cells {
   claim succeeds == can_set(@columns, fields)
   claim if succeeds { is_edit(result, @records.get(id), @columns, fields) }
+  claim if succeeds and @is_sound() { fits(result, @columns) }
 
   var cells = @records.get(id) else List.filled(@columns.size, Value.empty)
   for index, field in fields {
@@ -323,6 +359,8 @@ pub fn Register.apply(edit self, take entry: Entry) {
     @drafts_are_current()
   }
 
+  claim if (old self).is_sound() and (old self).can_apply(old entry) { @is_sound() }
+
   match take entry {
     :put(id, cells, draft) => {
       if draft is some(mirrored) { @migrating().drafts[id] = mirrored }
@@ -335,13 +373,18 @@ pub fn Register.apply(edit self, take entry: Entry) {
     :begin(migration) => @migration = migration
     :enter(stage) => @migrating().stage = stage
     :backfill(id, draft) => @migrating().drafts[id] = draft
-    :switch => @switch()
+    :switch => {
+      spec was = self
+      @switch()
+      proof switch_keeps_kinds(was, self)
+    }
     :roll_back => @end_migration(:rolled_back)
   }
 }
 
-fn Register.switch(edit self) {
+inline fn Register.switch(edit self) {
   claim @migration is none and @records.size == old @records.size
+  claim every id, _ in @records { (old @records).has(id) }
   claim old @migration is some(migration)
     and migration.is_splice(@columns, old @columns, migration.plan.new_columns())
   claim old @migration is some(migration) and every id, cells in old @records {
@@ -364,7 +407,7 @@ fn Register.migrating(self) -> edit Migration {
   @migration else panic("this entry is only made during a migration")
 }
 
-fn Register.end_migration(edit self, outcome: Outcome) {
+inline fn Register.end_migration(edit self, outcome: Outcome) {
   @history.push(EndedMigration { plan: @migrating().plan, outcome })
   @migration = none
 }
