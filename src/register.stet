@@ -166,6 +166,13 @@ pub fn Register.perform(edit self, request: Request) -> Entry {
   claim if (old self).drafts_are_current() { @drafts_are_current() }
   claim if (old self).is_sound() { @is_sound() }
 
+  // Applying the entry that it returns has the same effect.
+  claim if succeeds and (old self).is_sound() {
+    (old self).can_apply(result)
+      and (old self).applied(result) is some(after)
+      and identical(after, self)
+  }
+
   // Short of the switch, nothing that a migration does can be seen in the records.
   claim if request is not :switch { @columns == old @columns }
   claim if request is :begin(_) | :advance | :backfill(_) | :roll_back {
@@ -382,9 +389,72 @@ pub fn Register.apply(edit self, take entry: Entry) {
   }
 }
 
+// `apply` in a form that a claim can call. To a proof, the result is none if it would panic.
+pub fn Register.applied(self, entry: Entry) -> Register? {
+  var after = copy self
+  after.apply(entry)
+  after
+}
+
+// What a writer had after it started from this register and made these entries. It's none if no
+// writer could have made them.
+pub spec fn Register.after(self, entries: [Entry]) -> Register? {
+  claim if @is_sound() and result is some(after) { after.is_sound() }
+
+  entry = entries.last() else return self
+  before = try @after(entries[..entries.size - 1])
+  if before.can_apply(entry) { before.applied(entry) } else { none }
+}
+
+// Performs the requests in order, and returns the entries to save. If one is refused, the earlier
+// ones stay done.
+pub fn Register.perform_each(edit self, requests: [Request]) -> List<Entry> {
+  claim if (old self).is_sound() { @is_sound() }
+  claim if succeeds and (old self).is_sound() {
+    result.size == requests.size
+      and (old self).after(result) is some(after)
+      and identical(after, self)
+  }
+
+  var entries = List<Entry>()
+  for request in requests {
+    invariant if (old self).is_sound() {
+      @is_sound() and (old self).after(entries) is some(after) and identical(after, self)
+    }
+
+    entries.push(@perform(request))
+  }
+
+  entries
+}
+
+// Repeats what a writer did. Both the register and the entries have been read from a file, so
+// they're equal to the writer's and not the very same.
+pub fn Register.replay(edit self, take entries: List<Entry>) {
+  claim every writer: Register, saved: List<Entry> {
+    if writer == old self and saved == old entries and writer.after(saved) is some(after) {
+      self == after
+    }
+  }
+
+  for at, entry in take entries {
+    invariant every writer: Register, saved: List<Entry> {
+      if writer == old self and saved == old entries and writer.after(saved[..at]) is some(after) {
+        self == after
+      }
+    }
+
+    spec before = self
+    @apply(entry)
+    proof replay_keeps_up(old self, old entries, at, before, self)
+  }
+}
+
 inline fn Register.switch(edit self) {
   claim @migration is none and @records.size == old @records.size
   claim every id, _ in @records { (old @records).has(id) }
+  claim old @migration is some(migration)
+    and @history == old @history + [EndedMigration { plan: migration.plan, outcome: :switched }]
   claim old @migration is some(migration)
     and migration.is_splice(@columns, old @columns, migration.plan.new_columns())
   claim old @migration is some(migration) and every id, cells in old @records {

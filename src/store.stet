@@ -42,6 +42,23 @@ fn acknowledged_end(folder: Path) -> Position? {
 // The register that a file holds, as far as `end`.
 type Replica { register: Register, end: Position }
 
+// A transaction, with the register that its writer started from.
+spec data Commit { from: Register, transaction: Transaction }
+
+// What the last writer had, if each one started from what the one before it left.
+spec fn after_commits(start: Register, commits: [Commit]) -> Register? {
+  claim if start.is_sound() and result is some(after) { after.is_sound() }
+
+  commit = commits.last() else return start
+  before = try after_commits(start, commits[..commits.size - 1])
+  if commit.from == before { commit.from.after(commit.transaction.entries) } else { none }
+}
+
+spec fn holds_commits(later: [frames.Frame], commits: [Commit]) -> Bool {
+  later.size == commits.size
+    and every at in 0..commits.size { bytes.spells(later[at].payload, commits[at].transaction) }
+}
+
 fn Replica.of_file(file: [u8]) -> Replica {
   start = frames.first_position(file)
   scan = frames.scan(file[start.offset..], start)
@@ -67,10 +84,43 @@ fn Replica.check_reaches(self, acknowledged: Position?) {
 }
 
 fn Replica.replay(edit self, later: [frames.Frame]) {
-  for frame in later {
+  // If the frames hold what the writers committed, this ends with the register that they had.
+  claim every writer: Register, commits: List<Commit> {
+    if writer == old @register
+        and holds_commits(later, commits)
+        and after_commits(writer, commits) is some(latest) {
+      succeeds and @register == latest
+    }
+  }
+
+  for at, frame in later {
+    invariant every writer: Register, commits: List<Commit> {
+      if writer == old @register
+          and holds_commits(later, commits)
+          and after_commits(writer, commits[..at]) is some(latest) {
+        @register == latest
+      }
+    }
+
     transaction = bytes.try_decode<Transaction>(frame.payload)
       else fail Damaged { offset: frame.offset }
-    for entry in take transaction.entries { @register.apply(entry) }
+    spec before = @register
+    spec entries = transaction.entries
+    @register.replay(take transaction.entries)
+    prove every writer: Register, commits: List<Commit> {
+      if writer == old @register
+          and holds_commits(later, commits)
+          and after_commits(writer, commits[..at + 1]) is some(latest) {
+        @register == latest
+      }
+    } by {
+      prove identical(commits[..at + 1][..at], commits[..at])
+      prove after_commits(writer, commits[..at]) is some(earlier)
+        and commits[at].from == earlier
+        and earlier == before
+      prove commits[at].from == before
+      prove commits[at].transaction.entries == entries
+    }
   }
 }
 
@@ -134,10 +184,17 @@ pub fn Store.register(self) -> read Register { @replica.register }
 // Shows `choose` the latest register, and performs all of the requests that it returns, or none.
 // Nobody else can write in between. When this returns, the register that results is on the disk.
 pub fn Store.commit<E>(edit self, choose: fn(Register) -> List<Request> fails E) {
+  // What's saved is the entries that were just performed.
+  claim before io.Appender.add(_, frame) {
+    last Register.perform_each returned entries
+      and last frames.encode(payload, _) returned encoded
+      and bytes.spells(payload, Transaction { entries })
+      and frame == encoded
+  }
+
   _turn = take_turn(@folder)
   var log = @open_log()
-  var entries = List<Entry>()
-  for request in choose(@replica.register) { entries.push(@replica.register.perform(request)) }
+  entries = @replica.register.perform_each(choose(@replica.register))
 
   // A writer that was killed may have left a torn frame, or a whole one that it hadn't synced.
   log.cut_to(@replica.end.offset)

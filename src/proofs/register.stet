@@ -55,3 +55,65 @@ proof fn switch_keeps_kinds(was: Register, now: Register) {
     }
   }
 }
+
+pub proof fn equal_registers_stay_equal(a: Register, b: Register, x: Entry, y: Entry) {
+  require a == b, x == y
+
+  claim if a.applied(x) is some(after_a) and b.applied(y) is some(after_b) { after_a == after_b }
+
+  if a.applied(x) is some(after_a) and b.applied(y) is some(after_b) {
+    prove every id: Text { a.records.get(id) == b.records.get(id) }
+    prove every id: Text { a.migration?.drafts.get(id) == b.migration?.drafts.get(id) }
+    if x is :switch {
+      prove y is :switch
+      prove every id: Text { after_a.records.has(id) == after_b.records.has(id) }
+      prove every id: Text { after_a.records.get(id) == after_b.records.get(id) }
+      prove after_a.records == after_b.records
+    } else {
+      prove every id: Text { after_a.records.get(id) == after_b.records.get(id) } by { cases x }
+      prove after_a.records.size == after_b.records.size by { cases x }
+      prove after_a.records == after_b.records
+      prove (after_a.migration is none) == (after_b.migration is none)
+      if after_a.migration is some(first) and after_b.migration is some(second) {
+        prove every id: Text { first.drafts.get(id) == second.drafts.get(id) } by { cases x }
+        prove first.drafts.size == second.drafts.size by { cases x }
+        prove first.drafts == second.drafts
+        prove first == second
+      }
+    }
+  }
+}
+
+pub proof fn equal_registers_are_alike(a: Register, b: Register) {
+  require a == b
+
+  claim if a.is_sound() { b.is_sound() }
+}
+
+proof fn replay_keeps_up(
+  start: Register,
+  entries: [Entry],
+  at: Int,
+  before: Register,
+  now: Register,
+) {
+  require 0 <= at < entries.size
+  require before.applied(entries[at]) is some(applied) and identical(applied, now)
+
+  claim every writer: Register, saved: List<Entry> {
+    if writer == start
+        and saved == entries
+        and (if writer.after(saved[..at]) is some(earlier) { before == earlier })
+        and writer.after(saved[..at + 1]) is some(after) {
+      now == after
+    }
+  } by {
+    prove identical(saved[..at + 1][..at], saved[..at])
+    prove writer.after(saved[..at]) is not none
+    if writer.after(saved[..at]) is some(earlier) {
+      prove identical(writer.after(saved[..at + 1]), earlier.applied(saved[at]))
+      equal_registers_stay_equal(before, earlier, entries[at], saved[at])
+      prove earlier.applied(saved[at]) is some(later) and now == later
+    }
+  }
+}
