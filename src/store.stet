@@ -54,12 +54,30 @@ spec fn after_commits(start: Register, commits: [Commit]) -> Register? {
   if commit.from == before { commit.from.after(commit.transaction.entries) } else { none }
 }
 
+spec fn spell_commits(payloads: [List<u8>], commits: [Commit]) -> Bool {
+  payloads.size == commits.size
+    and every at in 0..commits.size { bytes.spells(payloads[at], commits[at].transaction) }
+}
+
 spec fn holds_commits(later: [frames.Frame], commits: [Commit]) -> Bool {
   later.size == commits.size
     and every at in 0..commits.size { bytes.spells(later[at].payload, commits[at].transaction) }
 }
 
 fn Replica.of_file(file: [u8]) -> Replica {
+  // If the file holds a snapshot and the commits since, and at most a torn end, this is the
+  // register that the last writer had. So it's sound if the snapshot was.
+  claim every first: Register, commits: List<Commit>, saved: List<List<u8>> {
+    if frames.first_position(file) returns begin
+        and frames.has_only_frames(file[begin.offset..], begin, saved)
+        and saved.size > 0
+        and bytes.spells(saved[0], first)
+        and spell_commits(saved[1..], commits)
+        and after_commits(first, commits) is some(latest) {
+      succeeds and result.register == latest and if first.is_sound() { result.register.is_sound() }
+    }
+  }
+
   start = frames.first_position(file)
   scan = frames.scan(file[start.offset..], start)
   snapshot = scan.frames.first() else fail Damaged { offset: start.offset }
@@ -71,6 +89,15 @@ fn Replica.of_file(file: [u8]) -> Replica {
 
 // Takes in the bytes that follow `end`.
 fn Replica.catch_up(edit self, tail: [u8]) {
+  // A store that stays open gets the register that the last writer had too.
+  claim every commits: List<Commit>, saved: List<List<u8>> {
+    if frames.has_only_frames(tail, old @end, saved)
+        and spell_commits(saved, commits)
+        and after_commits(old @register, commits) is some(latest) {
+      succeeds and @register == latest and if (old @register).is_sound() { @register.is_sound() }
+    }
+  }
+
   scan = frames.scan(tail, @end)
   @replay(scan.frames)
   @end = scan.end
@@ -126,9 +153,21 @@ fn Replica.replay(edit self, later: [frames.Frame]) {
 
 // Returns a whole file that holds just this register.
 fn snapshot_file(register: Register) -> List<u8> {
+  // It's a file of the form that `Replica.of_file` reads back.
+  claim frames.first_position(result) returns begin and any saved: List<u8> {
+    bytes.spells(saved, register) and frames.has_only_frames(result[begin.offset..], begin, [saved])
+  }
+
   salt = Random.bytes(4).le32(0) else panic("four bytes make a u32")
   header = frames.file_header(salt)
-  header + frames.encode(bytes.encode(register), Position { salt, offset: header.size })
+  start = Position { salt, offset: header.size }
+  payload = bytes.encode(register)
+  file = header + frames.encode(payload, start)
+  prove frames.first_position(file) == start
+  prove frames.has_frame(file[start.offset..], start, 0, payload)
+  prove bytes.spells(payload, register)
+  prove frames.has_only_frames(file[start.offset..], start, [payload])
+  file
 }
 
 // awards.end is only ever made after the log, so if it's there first, a missing log has been lost.
