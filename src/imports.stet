@@ -11,6 +11,10 @@ pub fn requests(file: [u8]) -> List<Request> {
 }
 
 fn read_rows(text: Str) -> List<Request> {
+  claim if succeeds {
+    every request in result { request is :put(_, _) }
+  }
+
   var reader = csv.named_reader(text, ',')
   id_at = reader.names.find(id_name) else fail Refusal.bad_import("it has no column {id_name}")
   var puts = List<Request>(), seen = Set<Text>()

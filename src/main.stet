@@ -21,6 +21,14 @@ const storage_failed: u8 = 3
 const held_off: u8 = 4
 
 fn run(folder: Path, command: Command) {
+  // Only `migrate step`, and `migrate run` without `--no-switch`, can pass the point of no return.
+  claim before Register.perform(_, request) {
+    if request is :switch {
+      command is :migrate(:step(_))
+        or (command is :migrate(:run(options)) and not options.no_switch)
+    }
+  }
+
   match command {
     :init(columns) => store.create(folder, Register(columns.map(argument => argument.column)))
     :put(id, assignments) => put(folder, id, assignments.map(assignment => assignment.field))

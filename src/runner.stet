@@ -13,6 +13,8 @@ pub type Step =
   | stay_switched  // Another process has made the switch.
 
 pub fn Step.requests(self) -> List<Request> {
+  claim result.has(:switch) == (self is :switch)
+
   match self {
     :advance => [:advance]
     :backfill(ids) => ids.map(id => Request.backfill(id))
@@ -26,6 +28,7 @@ pub fn Step.is_last(self) -> Bool { self is :switch | :stay_ready | :stay_switch
 // A runner keeps to the migration with its number. If that one is rolled back and another begins,
 // it mustn't carry the other past the point of no return.
 pub type Runner { number: Size, batch_size: BatchSize, may_switch: Bool, queue: List<Text> = [] }
+  claim every method { @number == old @number and @may_switch == old @may_switch }
 
 pub fn Runner.new(register: Register, batch_size: BatchSize, may_switch: Bool) -> Runner {
   number = register.latest_number() else fail Refusal.not_migrating
@@ -33,6 +36,17 @@ pub fn Runner.new(register: Register, batch_size: BatchSize, may_switch: Bool) -
 }
 
 pub fn Runner.next_step(edit self, register: Register) -> Step {
+  claim if succeeds and result is :switch { @may_switch }
+
+  // It does nothing more once its own migration has ended, whatever has begun since.
+  claim if register.outcome_of(@number) is some(outcome) {
+    if outcome is :switched {
+      succeeds and result is :stay_switched
+    } else {
+      fails :was_rolled_back(_)
+    }
+  }
+
   if register.outcome_of(@number) is some(outcome) {
     return match outcome {
       :switched => :stay_switched
@@ -62,6 +76,11 @@ fn Runner.next_batch(edit self, register: Register) -> List<Text> {
 
 // Rolling back twice does no harm, so that it's safe to try again after a kill.
 pub fn rollback_requests(register: Register) -> List<Request> {
+  claim if register.migration is not none { succeeds and result == [:roll_back] }
+  claim if register.migration is none and succeeds {
+    result.is_empty() and register.history.last()?.outcome == :rolled_back
+  }
+
   number = register.latest_number() else fail Refusal.not_migrating
   match register.outcome_of(number) {
     none => [:roll_back]
