@@ -112,6 +112,11 @@ pub spec fn Register.problem_of(self, id: Str) -> Problem? {
   if draft_for(migration.plan, migration.start, cells) is :stuck(problem) { problem } else { none }
 }
 
+// Only the switch is left.
+pub spec fn Register.is_ready(self) -> Bool {
+  @is_backfilled() and every id, _ in @records { @problem_of(id) is none }
+}
+
 // The list has each record that won't convert, with its problem, and no other record.
 pub spec fn Register.is_held_off_by(self, named: [StuckRecord]) -> Bool {
   named.size > 0
@@ -194,6 +199,27 @@ pub fn Register.perform(edit self, request: Request) -> Entry {
   }
 
   claim if request is :delete(id) { succeeds == (old @records).has(id) and not @records.has(id) }
+
+  // A migration can always take its next step.
+  claim if request is :advance and old @migration is some(was) {
+    succeeds == (was.stage is not :backfilling)
+      and @migration?.stage == if was.stage is :hidden { Stage.mirrored } else { Stage.backfilling }
+  }
+
+  claim if request is :backfill(id) and old @migration?.stage == :backfilling {
+    succeeds == (old @records).has(id) and not @needs_backfill(id)
+  }
+
+  // Edits and backfill never set a migration back.
+  claim if request is :put(_, _) | :delete(_) | :backfill(_) {
+    @migration?.stage == old @migration?.stage
+  }
+
+  claim if request is :put(_, _) | :delete(_) | :backfill(_) and @migration?.stage != :hidden {
+    every id: Text {
+      if @needs_backfill(id) { (old self).needs_backfill(id) }
+    }
+  }
 
   // A migration that's under way can always be rolled back, and one that has switched can't.
   claim if request is :roll_back {
@@ -317,9 +343,7 @@ fn Register.under_way(self) -> read Migration { @migration else fail Refusal.not
 // Fails unless every record has been converted.
 pub fn Register.check_ready(self) {
   claim @is_backfilled() == (succeeds or fails :held_off(_))
-  claim if @drafts_are_current() and succeeds {
-    every id, _ in @records { @problem_of(id) is none }
-  }
+  claim if @drafts_are_current() and succeeds { @is_ready() }
 
   claim if @drafts_are_current() and fails :held_off(named) { @is_held_off_by(named) }
 

@@ -1,5 +1,7 @@
 // Chooses a migration's next step. All progress is in the register, so a new runner resumes
 // wherever an earlier one stopped, and several may run at once.
+part proofs/runner
+
 import ./refusals { Refusal }
 import ./register { Register, Request }
 
@@ -30,6 +32,30 @@ pub fn Step.is_last(self) -> Bool { self is :switch | :stay_ready | :stay_switch
 pub type Runner { number: Size, batch_size: BatchSize, may_switch: Bool, queue: List<Text> = [] }
   claim every method { @number == old @number and @may_switch == old @may_switch }
 
+// Every record that backfill has yet to convert is in the queue.
+spec fn Runner.has_queued_all(self, register: Register) -> Bool {
+  every id: Text {
+    if register.needs_backfill(id) { @queue.has(id) }
+  }
+}
+
+// Its migration is under way, and it has either listed the ids during backfill or not yet begun to.
+spec fn Runner.is_in_step(self, register: Register) -> Bool {
+  register.migration is some(migration)
+    and @number == register.history.size + 1
+    and (@queue.is_empty() or (migration.stage is :backfilling and @has_queued_all(register)))
+}
+
+// The batch has come off the queue, and between them they have all that's left to convert.
+spec fn Runner.has_taken(self, batch: [Text], was: Runner, register: Register) -> Bool {
+  @queue.size + batch.size
+      <= (if was.queue.is_empty() { register.records.size } else { was.queue.size })
+    and (every id in batch { register.needs_backfill(id) })
+    and every id: Text {
+      if register.needs_backfill(id) { batch.has(id) or @queue.has(id) }
+    }
+}
+
 pub fn Runner.new(register: Register, batch_size: BatchSize, may_switch: Bool) -> Runner {
   number = register.latest_number() else fail Refusal.not_migrating
   Runner { number, batch_size, may_switch }
@@ -44,6 +70,23 @@ pub fn Runner.next_step(edit self, register: Register) -> Step {
       succeeds and result is :stay_switched
     } else {
       fails :was_rolled_back(_)
+    }
+  }
+
+  // It's only stopped by the records that won't convert, and only ends once there are none.
+  claim if register.drafts_are_current() and (old self).is_in_step(register) {
+    if fails {
+      fails :held_off(named) and register.is_held_off_by(named)
+    } else {
+      match result {
+        :advance => register.migration?.stage != :backfilling and @queue.is_empty()
+        :backfill(ids) => register.migration?.stage == :backfilling
+          and ids.size > 0
+          and @has_taken(ids, old self, register)
+        :switch => @may_switch and register.is_ready()
+        :stay_ready => not @may_switch and register.is_ready()
+        :stay_switched => false
+      }
     }
   }
 
@@ -65,6 +108,12 @@ pub fn Runner.next_step(edit self, register: Register) -> Step {
 // Mirrored writes never leave a record unconverted, so one list of the ids will do for the whole
 // backfill. Any of them may have been edited or deleted since it was made.
 fn Runner.next_batch(edit self, register: Register) -> List<Text> {
+  claim if old @queue.is_empty() or (old self).has_queued_all(register) {
+    @has_taken(result, old self, register)
+  }
+
+  claim result.size > 0 or @queue.is_empty()
+
   if @queue.is_empty() { @queue = register.records.keys().reversed() }
   var batch = List<Text>()
   while batch.size < @batch_size and @queue.pop() is some(id) {
