@@ -20,6 +20,16 @@ const refused: u8 = 1
 const storage_failed: u8 = 3
 const held_off: u8 = 4
 
+// The store is the only way to change a file.
+claim never uses files except [
+  files.read,
+  store.create,
+  store.read,
+  store.open,
+  Store.commit,
+  Store.compact,
+]
+
 fn run(folder: Path, command: Command) {
   // Only `migrate step`, and `migrate run` without `--no-switch`, can pass the point of no return.
   claim before Register.perform(_, request) {

@@ -176,7 +176,7 @@ test "the register agrees with the model, and so does a replay of its entries" (
     expect register.columns.size == model.kinds.size
     expect register.columns.all(column => model.kinds.get(column.name) == column.kind)
 
-    if entry is some(saved) { replayed.apply(saved) }
+    if entry is some(saved) { replayed.replay([saved]) }
     expect bytes.try_decode<Register>(bytes.encode(replayed)) == register
   }
 }

@@ -385,7 +385,7 @@ fn Register.edited(self, id: Str, fields: [Field]) -> Cells {
 }
 
 // The entry has to be one that `perform` returned for a register in this same state.
-pub fn Register.apply(edit self, take entry: Entry) {
+fn Register.apply(edit self, take entry: Entry) {
   claim if (old self).drafts_are_current() and (old self).is_fresh(old entry) {
     @drafts_are_current()
   }
@@ -414,7 +414,7 @@ pub fn Register.apply(edit self, take entry: Entry) {
 }
 
 // `apply` in a form that a claim can call. To a proof, the result is none if it would panic.
-pub fn Register.applied(self, entry: Entry) -> Register? {
+fn Register.applied(self, entry: Entry) -> Register? {
   var after = copy self
   after.apply(entry)
   after

@@ -105,6 +105,10 @@ fn Replica.catch_up(edit self, tail: [u8]) {
 
 // An end with another salt is from before a compaction, and says nothing about this file.
 fn Replica.check_reaches(self, acknowledged: Position?) {
+  claim if acknowledged is some(end) and end.salt == @end.salt {
+    succeeds == (end.offset <= @end.offset)
+  }
+
   if acknowledged is some(end) and end.salt == @end.salt and end.offset > @end.offset {
     fail Damaged { offset: @end.offset }
   }
@@ -193,6 +197,8 @@ fn take_turn(folder: Path, shared: Bool = false) -> io.Lock {
 
 // Returns the register as it was at one moment.
 pub fn read(folder: Path) -> Register {
+  claim if succeeds { Replica.check_reaches returned _ }
+
   turn = take_turn(folder, shared: true)
   file = io.read(log_path(folder))
   acknowledged = acknowledged_end(folder)
@@ -206,6 +212,8 @@ pub fn read(folder: Path) -> Register {
 pub type Store { folder: Path, replica: Replica, bookmark: io.Bookmark? }
 
 pub fn open(folder: Path) -> Store {
+  claim if succeeds { Replica.check_reaches returned _ }
+
   turn = take_turn(folder)
   log = io.open_appender(log_path(folder))
   file = log.file.read_all()
@@ -231,6 +239,26 @@ pub fn Store.commit<E>(edit self, choose: fn(Register) -> List<Request> fails E)
       and frame == encoded
   }
 
+  // It's synced before it's acknowledged, and no failure to save it is passed over.
+  claim before acknowledge(_, _) {
+    io.Appender.sync returned _
+      and after io.Appender.add(_, _) returned _ { io.Appender.sync returned _ }
+  }
+
+  claim if succeeds {
+    acknowledge returned _ and io.Appender.add never failed and io.Appender.sync never failed
+  }
+
+  claim if succeeds {
+    last Register.perform_each returned entries
+      and (entries.is_empty() or io.Appender.add returned _)
+  }
+
+  // Nothing is cut off the log until it has been read and found whole.
+  claim before io.Appender.cut_to(_, _) {
+    take_turn returned _ and Replica.check_reaches returned _
+  }
+
   _turn = take_turn(@folder)
   var log = @open_log()
   entries = @replica.register.perform_each(choose(@replica.register))
@@ -251,6 +279,8 @@ pub fn Store.commit<E>(edit self, choose: fn(Register) -> List<Request> fails E)
 
 // Replaces the log with a snapshot, which drops old edits and the columns that have been replaced.
 pub fn Store.compact(edit self) {
+  claim before io.save(_, _, _) { take_turn returned _ and Replica.check_reaches returned _ }
+
   _turn = take_turn(@folder)
   _ = @open_log()
   io.save(log_path(@folder), snapshot_file(@replica.register))
