@@ -1,9 +1,12 @@
 // Compares the register with a plain model, which keeps only text and converts every record at the
 // moment of the switch, as an office would if it could close for the day.
 import bytes
+import system { FakeDisk }
 import ./columns { Column }
 import ./plans { Plan }
+import ./refusals { Refusal }
 import ./register { Entry, Field, Register, Request }
+import ./store
 import ./values { Kind }
 
 type Id = one | two | three
@@ -178,5 +181,34 @@ test "the register agrees with the model, and so does a replay of its entries" (
 
     if entry is some(saved) { replayed.replay([saved]) }
     expect bytes.try_decode<Register>(bytes.encode(replayed)) == register
+  }
+}
+
+// Each turn is taken by one of two stores, which stay open and so have to catch up with each other.
+type Turn = move(is_first: Bool, Move) | compact(is_first: Bool) | reopen(is_first: Bool)
+
+type Turns = List<Turn> where it.size <= 24
+
+test "so does what two stores save, through compactions and restarts" (turns: Turns)
+    with Fs, Disk, FileInfo, FileControl = FakeDisk.new() {
+  columns = [Column { name: "a", kind: :text }, Column { name: "b", kind: :text }]
+  store.create("db", Register(columns))
+  var stores = [store.open("db"), store.open("db")], model = Model {}
+  for turn in turns {
+    match turn {
+      :move(is_first, move) => for step in steps_of(move) {
+        edit writer = stores[Int(is_first)]
+        if model.follow(step) {
+          writer.commit(_ => [request_for(step)])
+          expect store.read("db") == writer.register()
+        } else {
+          expect writer.commit(_ => [request_for(step)]) fails Refusal(_)
+        }
+      }
+      :compact(is_first) => stores[Int(is_first)].compact()
+      :reopen(is_first) => stores[Int(is_first)] = store.open("db")
+    }
+
+    expect rows_of(store.read("db")) == model.rows
   }
 }
