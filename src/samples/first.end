@@ -1,0 +1,1 @@
+‚µΗόίχ
