@@ -30,6 +30,41 @@ test "a refused command says why, and changes nothing" with scenarios {
   })
 }
 
+test "a refused migration says why, and doesn't begin" with scenarios {
+  with_sample(() => {
+    status = output("status")
+    expect awards("migrate add amount:money") == refusal("the name amount is taken")
+    expect awards("migrate add due:date --fill soon")
+      == refusal(`the fill has to be a date such as 2027-03-04, not "soon"`)
+    expect awards("migrate retype amount:text") == refusal("amount already has the type text")
+    expect awards("migrate split recipient last:text --on ,")
+      == refusal("a split needs at least two new columns")
+    expect output("status") == status
+    _ = output("migrate add due:date")
+    expect awards("migrate retype amount:money")
+      == refusal("a migration is under way, so run it or roll it back first")
+  })
+}
+
+test "an import during a migration names each of its rows that won't convert" with scenarios {
+  with_sample(() => {
+    _ = output("migrate split recipient last:text first:text --on ', '")
+    _ = output("migrate run --no-switch")
+    first = `record A1 won't convert: "Lee" has 1 part, not 2`
+    second = `record A4 won't convert: "a, b, c" has 3 parts, not 2`
+    rows = "id,recipient\nA4,\"a, b, c\"\nA3,\"Wu, Di\"\nA1,Lee\n"
+    expect run_command("db import -", input: rows) == CommandResult {
+      stdout: "imported 3 records\n",
+      stderr: "awards: saved, but {second}\nawards: saved, but {first}\n",
+    }
+
+    expect awards("migrate run") == CommandResult {
+      exit_code: 4,
+      stderr: "awards: {first}\nawards: {second}\nawards: the switch is held off by 2 records\n",
+    }
+  })
+}
+
 test "a value has to fit its column" with scenarios {
   scenarios.run(main, autostart: false, () => {
     _ = output("init due:date")
