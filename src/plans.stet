@@ -121,7 +121,6 @@ fn split(text: Str, separator: Str, into: [Column]) -> Draft {
         or any at in 0..into.size { into[at].kind.read(pieces[at]) is none })
   }
 
-  proof parts_make_up_the_text(text, separator)
   if text.is_empty() { return :converted(List.filled(into.size, Value.empty)) }
   parts = text.split_text(separator)
   if parts.size != into.size { return :stuck(:wrong_parts(text, parts.size, into.size)) }
@@ -133,10 +132,6 @@ fn split(text: Str, separator: Str, into: [Column]) -> Draft {
   }
 
   :converted(cells)
-}
-
-proof fn parts_make_up_the_text(text: Str, separator: Str) {
-  claim text.text_parts(separator).join(separator) == text
 }
 
 pub fn Plan.description(self) -> Text {

@@ -344,7 +344,6 @@ fn Register.under_way(self) -> read Migration { @migration else fail Refusal.not
 pub fn Register.check_ready(self) {
   claim @is_backfilled() == (succeeds or fails :held_off(_))
   claim if @drafts_are_current() and succeeds { @is_ready() }
-
   claim if @drafts_are_current() and fails :held_off(named) { @is_held_off_by(named) }
 
   migration = @under_way()
@@ -420,8 +419,8 @@ fn Register.applied(self, entry: Entry) -> Register? {
   after
 }
 
-// What a writer had after it started from this register and made these entries. It's none if no
-// writer could have made them.
+// What a writer had after it started from this register and made these entries. It's none if one
+// of them was stale or didn't fit.
 pub spec fn Register.after(self, entries: [Entry]) -> Register? {
   claim if @is_sound() and result is some(after) { after.is_sound() }
 

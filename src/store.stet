@@ -167,9 +167,7 @@ fn snapshot_file(register: Register) -> List<u8> {
   start = Position { salt, offset: header.size }
   payload = bytes.encode(register)
   file = header + frames.encode(payload, start)
-  prove frames.first_position(file) == start
   prove frames.has_frame(file[start.offset..], start, 0, payload)
-  prove bytes.spells(payload, register)
   prove frames.has_only_frames(file[start.offset..], start, [payload])
   file
 }

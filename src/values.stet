@@ -123,8 +123,6 @@ fn read_money(text: Str) -> Dollars? {
   proof commas_are_dropped(number)
   prove every cents: Int {
     if text == fixed_point_text(cents, 2) { figures == text and number == text }
-  } by {
-    amount_reads_back(text, cents)
   }
 
   amount = try Dollars.read(figures)

@@ -10,22 +10,7 @@ pub fn perform_never_panics(edit register: Register, request: Request) {
   _ = register.perform(request)
 }
 
-proof fn splice_fits(
-  migration: Migration,
-  now: [Value],
-  cells: [Value],
-  new: [Value],
-  columns_now: [Column],
-  columns: [Column],
-  new_columns: [Column],
-) {
-  require migration.is_splice(now, cells, new),
-    migration.is_splice(columns_now, columns, new_columns)
-  require fits(cells, columns), fits(new, new_columns)
-
-  claim fits(now, columns_now)
-}
-
+// It requires what `Register.switch` claims.
 proof fn switch_keeps_kinds(was: Register, now: Register) {
   require now.migration is none and now.records.size == was.records.size
   require every id, _ in now.records { was.records.has(id) }
@@ -38,24 +23,10 @@ proof fn switch_keeps_kinds(was: Register, now: Register) {
     }
 
   claim if was.is_sound() { now.is_sound() }
-
-  if was.is_sound() and was.migration is some(migration) {
-    prove every id, spliced in now.records { fits(spliced, now.columns) } by {
-      if was.records.get(id) is some(cells) and migration.drafts.get(id) is some(:converted(new)) {
-        splice_fits(
-          migration,
-          spliced,
-          cells,
-          new,
-          now.columns,
-          was.columns,
-          migration.plan.new_columns(),
-        )
-      }
-    }
-  }
 }
 
+// A register that's read from a file is equal to the one that was saved, but its Maps may be laid
+// out differently. These two lemmas say that it makes no difference.
 pub proof fn equal_registers_stay_equal(a: Register, b: Register, x: Entry, y: Entry) {
   require a == b, x == y
 
@@ -90,6 +61,7 @@ pub proof fn equal_registers_are_alike(a: Register, b: Register) {
   claim if a.is_sound() { b.is_sound() }
 }
 
+// If a replay agreed with the writer before an entry, it agrees after it.
 proof fn replay_keeps_up(
   start: Register,
   entries: [Entry],
@@ -108,12 +80,8 @@ proof fn replay_keeps_up(
       now == after
     }
   } by {
-    prove identical(saved[..at + 1][..at], saved[..at])
-    prove writer.after(saved[..at]) is not none
     if writer.after(saved[..at]) is some(earlier) {
-      prove identical(writer.after(saved[..at + 1]), earlier.applied(saved[at]))
       equal_registers_stay_equal(before, earlier, entries[at], saved[at])
-      prove earlier.applied(saved[at]) is some(later) and now == later
     }
   }
 }

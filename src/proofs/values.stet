@@ -10,7 +10,6 @@ proof fn integers_read_back(text: [u8]) {
     }
   } by {
     decimal_without_commas(number)
-    int_reads_back(number, 0)
   }
 }
 
@@ -31,22 +30,10 @@ proof fn amount_reads_back(figures: [u8], cents: Int) {
   prove pow10(2) == 100
   prove zero_padded(magnitude % 100, 2) == [tens, ones]
   prove fixed_point_text(cents, 2) == dollars + ['.'] + [tens, ones]
-  prove not dollars.has('.')
   decimal_back(magnitude / 100)
   prove value_of_digits(decimal(magnitude / 100) + [tens], 10) == magnitude / 10
   prove value_of_digits(decimal(magnitude / 100) + [tens, ones], 10) == magnitude
   prove parsed_int(dollars + [tens, ones]) == cents
-  if fixed_point_text(cents, 2) == figures {
-    cut_join(dollars, '.', [tens, ones])
-    prove cents_in(figures) == cents
-  } else if fixed_point_text(cents, 2) == figures + "0" {
-    prove figures == dollars + ['.'] + [tens] and ones == '0'
-    cut_join(dollars, '.', [tens])
-    prove cents_in(figures) == cents
-  } else {
-    prove figures == dollars and ones == '0' and tens == '0'
-    prove cents_in(figures) == cents
-  }
 }
 
 proof fn spellings_read_back(value: Value) {
