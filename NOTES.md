@@ -8,6 +8,8 @@ The spec leaves these to the builder. Each has an answer for now, which the owne
   office can't stop editing. Its record is named, and holds off the switch like any other.
 - **Whose way of writing amounts and dates?** Amounts are dollars and cents, as in $1,200.50. Dates
   are only read as 2027-03-04, since 03/04/2027 could be either of two days.
+- **Does the first version have to read a folder that this one has written?** It's taken not to. It
+  reports the checksummed `awards.end` as damaged, and reads the log once that file is deleted.
 
 ## Rules that must always hold
 1. An edit that was acknowledged is never lost, whenever the process is killed or the power fails.

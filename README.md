@@ -67,22 +67,57 @@ Each command reads the whole log into memory. A read or an edit takes about 0.03
 records, and 0.3 s and 450 MB with a million.
 
 ## What's proved, and what's tested
-Proved, of the records in memory, for every request that returns:
-- A record's new columns, once filled, always hold the conversion of its latest edit, never a stale one.
-- Beginning, advancing, backfilling and rolling back change no record and no visible column. An edit
-  changes no other record, and a refused request changes nothing.
-- The switch only happens if every record converts, and isn't refused once backfill has converted them
-  all. It keeps every record, and leaves their other columns as they were.
-- Rollback is accepted exactly while a migration is under way, and the switch ends that.
-- Each converted value has its column's type. A retype never blanks a value, and between whole numbers
-  and money it keeps every cent. Text that's read as text or as a date is kept to the letter.
-- A snapshot or a transaction decodes to what was encoded.
+`stet prove --list-claims` lists the claims. They're about calls that return, unless one says more.
 
-Only tested:
-- Which texts are read as which numbers, how text is split, and that a put sets the fields it names.
-- That a migration gives the same records as converting them all at once, against a plain model, and
-  that replaying the log does too.
+**Conversions** (src/values.stet, src/plans.stet)
+- Each converted value has its column's type, and a retype never blanks a value. Text that becomes a
+  number has the value that its sign, digits and point spell. Text and dates are kept to the letter,
+  and between whole numbers and money every cent is kept. An added column holds what its fill means.
+- A split's parts make up all of its source's text, and each column holds what its own part means.
+- Blanks and retypes to text always convert, and so does a number that's written as `list` would print
+  it in the new column. A split is only stuck on the wrong number of parts, or one that doesn't fit.
+- A whole number is accepted exactly if it's written plainly or with commas in threes. For money, the
+  proof passes over commas and `$`, so where those may stand is only tested: that `12,50` is refused,
+  and that `$1,200.5` and `1200` are accepted. Which dates are accepted is only tested too.
+
+**Requests, in memory** (src/register.stet). A register is *sound* if every record fits its columns, and
+its new columns, once filled, hold the conversion of its latest edit and never a stale one.
+- A new register is sound, every request keeps it so, and none makes a sound one panic.
+- At every stage, a put is accepted exactly if it has an id and its fields suit the visible columns,
+  and a delete if the record exists. A put sets the fields that it names and no others, and a delete
+  removes the record. Neither changes another record, and a refused request changes nothing.
+- Beginning, advancing, backfilling and rolling back change no record and no visible column.
+- After backfill, either the switch happens or it names exactly the records that won't convert, each
+  with its problem. It keeps every record, and leaves their other columns as they were.
+- Rollback is accepted exactly while a migration is under way, and the switch ends that.
+- Which plans may begin, and that column names stay different, are only tested.
+
+**Runs** (src/runner.stet, src/proofs/runner.stet)
+- From any stage, a new runner comes to an end: at the switch, ready for it with `--no-switch`, or
+  naming the stuck records. That holds whatever is put or deleted between its steps, if those edits
+  stop some time. It's proved of a loop in memory, and the command's own loop is only tested.
+- A runner does nothing more once its migration has been switched or rolled back.
+- No command asks for a switch but `migrate step`, and `migrate run` without `--no-switch`.
+
+**The log** (src/store.stet, src/frames.stet)
+- If a file holds a snapshot, the commits since, and at most a torn end, reading it gives the register
+  that the last writer had. So it's sound if the snapshot was. The same goes for an open store that
+  catches up. This supposes that each writer started from what the one before it left, and had the
+  same conversion rules as the reader.
+- A commit adds the entries that it has just performed. It only succeeds once they're synced and
+  `awards.end` has been saved after them, and only the store changes files.
+- The proofs stop at the disk. That the lock keeps writers apart, that frames are added at the right
+  offset, and that the file then holds what was written, are only tested.
+
+**Checked on every read:** the log's checksums, its length against `awards.end`, and that file's own
+checksum. Saved conversions aren't worked out again, so a log that was forged with good checksums is
+believed. So is a whole log from before a compaction, if it's put in place of the current one.
+
+**Only tested,** besides what's named above:
 - That acknowledged edits last, and that a migration resumes or rolls back, under simulated kills,
   power cuts, disk faults and races (src/faults.tests), and under real kills (test/kills.py).
-- That a changed, zeroed or shortened log is reported. Checksums and length are checked on every read.
-- The command line, CSV, and a million records through every command (test/large.sh).
+- That a changed, zeroed, shortened or missing log is reported, and a changed `awards.end`.
+- That a migration gives the same records as converting them all at once, against a plain model, in
+  memory and through two stores that compact and restart (src/model.tests).
+- That a folder from the first version can still be read (src/samples).
+- The command line, what's printed, CSV, and a million records through every command (test/large.sh).
