@@ -43,6 +43,20 @@ test "a torn transaction is ignored, and the next writer cuts it off" {
   expect saved_ids() == ["A1", "A3"]
 }
 
+test "a transaction that a power cut left as zeros is ignored, whatever the log's salt" {
+  // With this salt, sixteen zeros at byte 4096 have the checksums of an empty frame.
+  salt: u32 = 0xf39818b6 ^ 4096
+  header = frames.file_header(salt)
+  snapshot = bytes.encode(Register([Column { name: "amount", kind: :money }]))
+  Fs.files["db/awards.log"] = header + frames.encode(snapshot, frames.first_position(header))
+  var store = open("db")
+  store.put("A1")
+  io.save(log_path("db"), log_bytes() + List.filled(8192, u8(0)))
+  expect saved_ids() == ["A1"]
+  store.put("A2")
+  expect saved_ids() == ["A1", "A2"]
+}
+
 type Damage = flipped | cut_off | zeroed_to_the_end
 
 test "damage anywhere in the log is reported, and nothing is written over it" {
