@@ -129,6 +129,13 @@ pub fn scan(data: [u8], start: Position) -> Scan {
     }
   }
 
+  // The zeros that a power cut leaves in place of a write are a torn end, however many there are.
+  claim every saved: List<List<u8>> {
+    if has_frames(data, start, saved) and every at in size_of(saved)..data.size { data[at] == 0 } {
+      succeeds and result.frames.size == saved.size
+    }
+  }
+
   var frames = List<Frame>(), used = 0
   while decode(data[used..], start.after(used)) is some(payload) {
     invariant every saved: List<List<u8>> {
