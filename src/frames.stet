@@ -7,6 +7,9 @@
 // Numbers are little-endian, and checksums are CRC-32C. A header's checksum also covers the file's
 // random salt and the frame's offset. So a frame only counts where it was written, and not if it
 // turns up in a payload, or among the old bytes that a power cut can leave at the end of a file.
+//
+// A payload is never empty. An empty one has a size and a checksum of 0, so a long run of zeros,
+// which a power cut can leave too, would have a fair chance of holding such a frame.
 import bytes { Bytes }
 import crc
 
@@ -34,6 +37,7 @@ pub fn first_position(file: [u8]) -> Position {
 // A whole frame with this payload is `from` bytes into `data`, which starts at `start`.
 pub spec fn has_frame(data: [u8], start: Position, from: Int, payload: [u8]) -> Bool {
   0 <= from
+    and payload.size > 0
     and from + frame_header_size + payload.size <= data.size
     and data.le64(from) == payload.size
     and data.le32(from + 8) == crc.crc32c_of(0, payload)
@@ -75,7 +79,16 @@ pub proof fn adding_keeps_frames(
   claim has_only_frames(data + frame, start, saved + [payload])
 }
 
+proof fn zeros_hold_no_frame(data: [u8], start: Position) {
+  claim every saved: List<List<u8>> {
+    if has_frames(data, start, saved) and every at in size_of(saved)..data.size { data[at] == 0 } {
+      has_only_frames(data, start, saved)
+    }
+  }
+}
+
 pub fn encode(payload: [u8], at: Position) -> List<u8> {
+  require payload.size > 0
   claim result.size == frame_header_size + payload.size and has_frame(result, at, 0, payload)
 
   var frame = List<u8>()
@@ -98,7 +111,8 @@ pub fn decode(data: [u8], at: Position) -> [u8]? {
   }
 
   size = try data.le64(0)
-  if data.size < frame_header_size or size > u64(data.size - frame_header_size) { return none }
+  if data.size < frame_header_size { return none }
+  if size == 0 or size > u64(data.size - frame_header_size) { return none }
   if data.le32(12) != header_checksum(data[..12], at) { return none }
   payload = data[frame_header_size..frame_header_size + Int(size)]
   if data.le32(8) == crc.crc32c(0, payload) { payload } else { none }
@@ -136,6 +150,7 @@ pub fn scan(data: [u8], start: Position) -> Scan {
     }
   }
 
+  proof zeros_hold_no_frame(data, start)
   var frames = List<Frame>(), used = 0
   while decode(data[used..], start.after(used)) is some(payload) {
     invariant every saved: List<List<u8>> {

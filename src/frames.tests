@@ -1,5 +1,7 @@
 const start = Position { salt: 7, offset: 12 }
 
+type Payload = List<u8> where it.size > 0
+
 fn framed(payloads: [List<u8>]) -> List<u8> {
   var file = List<u8>()
   for payload in payloads { file.extend(encode(payload, start.after(file.size))) }
@@ -10,13 +12,13 @@ fn payloads_in(file: [u8]) -> List<List<u8>> {
   scan(file, start).frames.map(frame => copy frame.payload)
 }
 
-test "frames read back" (payloads: List<List<u8>>) {
+test "frames read back" (payloads: List<Payload>) {
   file = framed(payloads)
   expect payloads_in(file) == payloads
   expect scan(file, start).end == start.after(file.size)
 }
 
-test "a torn last frame is left out" (first: List<u8>, second: List<u8>, cut: u16, zeros: Bool) {
+test "a torn last frame is left out" (first: Payload, second: List<u8>, cut: u16, zeros: Bool) {
   var file = framed([first, second + [1]])
   (whole, size) = (framed([first]).size, file.size)
   file.truncate(whole + Int(cut) % (size - whole))
@@ -26,7 +28,7 @@ test "a torn last frame is left out" (first: List<u8>, second: List<u8>, cut: u1
 }
 
 test "any flipped bit before the last frame is damage" {
-  var file = framed([copy "one".bytes, []])
+  var file = framed([copy "one".bytes, [0]])
   file[each(0..19)] ^= u8(1) << each(0..8)
   expect scan(file, start) fails Damaged { offset: 12 }
 }
