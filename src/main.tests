@@ -253,6 +253,18 @@ test "no command takes a log that has lost its end for an earlier register" with
   })
 }
 
+test "a log from before a compaction isn't taken for the current one" with scenarios {
+  with_sample(() => {
+    earlier = read_file_bytes("db/awards.log") else panic("init made it")
+    _ = output("compact")
+    _ = output("put A3 amount=3")
+    write_file("db/awards.log", earlier)
+    stderr = "awards: awards.log in db isn't the log that awards.end was written for\n"
+    expect awards(each("list", "put A4", "compact")) == CommandResult { exit_code: 3, stderr }
+    expect read_file_bytes("db/awards.log") == earlier
+  })
+}
+
 test "a lost log is reported, and isn't replaced by an empty one" with scenarios {
   scenarios.run(main, autostart: false, () => {
     write_file("db/awards.end", "")
