@@ -77,6 +77,32 @@ test "damage anywhere in the log is reported, and nothing is written over it" {
   }
 }
 
+type Event = put | compact
+type History = List<Event> where it.size <= 8
+
+test "no earlier log, and no other register's, is passed off as the records" (history: History) {
+  create("other", Register([Column { name: "title", kind: :text }]))
+  var store = new_store(), logs: List<List<u8>> = [io.read(log_path("other")), log_bytes()]
+  for at, event in history + [:put] + history {
+    if event is :put { store.put("A{at}") } else { store.compact() }
+    logs.push(log_bytes())
+  }
+
+  latest = read("db")
+  for log in logs {
+    io.save(log_path("db"), log)
+    if log == logs[logs.size - 1] {
+      expect read("db") == latest
+    } else {
+      expect read("db") fails
+      expect open("db") fails
+      expect store.put("B") fails
+      expect store.compact() fails
+      expect log_bytes() == log
+    }
+  }
+}
+
 test "a damaged awards.end is reported, and the log can be read without it" {
   var store = new_store()
   store.put("A1")
