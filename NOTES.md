@@ -8,8 +8,8 @@ The spec leaves these to the builder. Each has an answer for now, which the owne
   office can't stop editing. Its record is named, and holds off the switch like any other.
 - **Whose way of writing amounts and dates?** Amounts are dollars and cents, as in $1,200.50. Dates
   are only read as 2027-03-04, since 03/04/2027 could be either of two days.
-- **Does the first version have to read a folder that this one has written?** It's taken not to. It
-  reports the checksummed `awards.end` as damaged, and reads the log once that file is deleted.
+- **Does an earlier version have to read a folder that this one has written?** It's taken not to. It
+  reports this one's `awards.end` as damaged, and reads the log once that file is deleted.
 
 ## Rules that must always hold
 1. An edit that was acknowledged is never lost, whenever the process is killed or the power fails.
@@ -41,6 +41,7 @@ The spec leaves these to the builder. Each has an answer for now, which the owne
   run as formulas. `get` and `status` replace control characters.
 - Old and deleted values stay in the log until `compact`, which holds other commands up while it writes.
 - A damaged log is never repaired or written over. Restore the whole folder from a backup, or delete
-  `awards.end` to accept a log that has lost its last transactions.
+  `awards.end` to accept a log that has lost its last transactions, or that came from elsewhere.
+- Another log in place of the current one is only noticed once this version has written to the folder.
 - A damaged `awards.end` stops every command too, and can be deleted. One that's left without its log
   means that the log was lost, so even `init` exits with 3 until it's deleted.

@@ -60,8 +60,8 @@ record is edited or deleted, and `status` lists those records. Any column may be
 
 ## Files
 The folder holds `awards.log`, which is a snapshot followed by checksummed transactions, and
-`awards.end`, a checksummed note of how much of the log has been acknowledged. src/frames.stet and
-src/store.stet describe them. The log grows until `compact` is run.
+`awards.end`, a checksummed note of which log that is and how much of it has been acknowledged.
+src/frames.stet and src/store.stet describe them. The log grows until `compact` is run.
 
 Each command reads the whole log into memory. A read or an edit takes about 0.03 s with 100,000
 records, and 0.3 s and 450 MB with a million.
@@ -109,15 +109,16 @@ its new columns, once filled, hold the conversion of its latest edit and never a
 - The proofs stop at the disk. That the lock keeps writers apart, that frames are added at the right
   offset, and that the file then holds what was written, are only tested.
 
-**Checked on every read:** the log's checksums, its length against `awards.end`, and that file's own
-checksum. Saved conversions aren't worked out again, so a log that was forged with good checksums is
-believed. So is a whole log from before a compaction, if it's put in place of the current one.
+**Checked on every read:** the log's checksums, its salt and length against `awards.end`, and that
+file's own checksum. Saved conversions aren't worked out again, so a log that was forged with good
+checksums is believed. So is one from a copy of the folder, if it's at least as long and neither has
+been compacted since the copy was made.
 
 **Only tested,** besides what's named above:
 - That acknowledged edits last, and that a migration resumes or rolls back, under simulated kills,
   power cuts, disk faults and races (src/faults.tests), and under real kills (test/kills.py).
-- That a changed, zeroed, shortened or missing log is reported, and a changed `awards.end`.
+- That a changed, zeroed, shortened, older or missing log is reported, and a changed `awards.end`.
 - That a migration gives the same records as converting them all at once, against a plain model, in
   memory and through two stores that compact and restart (src/model.tests).
-- That a folder from the first version can still be read (src/samples).
+- That folders from earlier versions can still be read (src/samples).
 - The command line, what's printed, CSV, and a million records through every command (test/large.sh).

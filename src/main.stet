@@ -142,6 +142,10 @@ fn main() -> u8 {
       FolderError(:already_exists) => report(refused, "there's already a register in {folder}")
       FolderError(:damaged_end) => report(storage_failed, "awards.end in {folder} is damaged")
       FolderError(:lost_log) => report(storage_failed, "awards.log in {folder} is missing")
+      FolderError(:wrong_log) => report(
+        storage_failed,
+        "awards.log in {folder} isn't the log that awards.end was written for",
+      )
       Damaged(damage) =>
         report(storage_failed, "the log in {folder} is damaged at byte {damage.offset}")
       io.Error(error) => report(storage_failed, error.text())

@@ -216,6 +216,23 @@ test "a folder that the first version wrote is read, and its migration resumed" 
   })
 }
 
+// The second version wrote these. Its compaction left awards.end as it was for the log before.
+const compacted_log: [u8] = embed "samples/compacted.log"
+const compacted_end: [u8] = embed "samples/compacted.end"
+
+test "a folder that the second version compacted is read, and guarded from its next write on"
+    with scenarios {
+  scenarios.run(main, autostart: false, () => {
+    write_file("db/awards.log", compacted_log)
+    write_file("db/awards.end", compacted_end)
+    expect output("list") == "id,amount\nA1,5\n"
+    _ = output(each("put A1 amount=5", "compact"))
+    expect output("list") == "id,amount\nA1,5\n"
+    write_file("db/awards.log", first_log)
+    expect awards("list").exit_code == 3
+  })
+}
+
 test "a malformed command line exits with 2" with scenarios {
   with_sample(() => {
     for arguments in ["init", "init amount:float", "put A1 amount", "get", "frobnicate"] {

@@ -1,13 +1,14 @@
 // Keeps a register in a folder, which any number of processes may use at once.
 //
 // awards.log is a file of frames. The first is a snapshot of the register, and each later one is a
-// transaction. awards.end says how far the log has been acknowledged, so that a log that has lost
-// its end isn't mistaken for one with a torn write.
+// transaction. awards.end says which log it is and how far it has been acknowledged, so that one
+// that has lost its end isn't mistaken for one with a torn write, nor an older one for the latest.
 //
 // Processes take turns by a lock on the folder, which ends with its process. They hold it to copy
 // the file's bytes or to add a transaction, and decode the bulk of the file without it.
 import bytes { Bytes }
 import io
+import ./acknowledgments { Acknowledged }
 import ./frames { Damaged, Position }
 import ./register { Entry, Register, Request }
 
@@ -18,25 +19,21 @@ Transaction is Bytes { is_saved = true }
 claim every saved: Transaction { bytes.try_decode<Transaction>(bytes.encode(saved)) == saved }
 claim every saved: Register { bytes.try_decode<Register>(bytes.encode(saved)) == saved }
 
-pub type FolderError = no_register | already_exists | damaged_end | lost_log
+pub type FolderError = no_register | already_exists | damaged_end | lost_log | wrong_log
 
 fn log_path(folder: Path) -> Path { "{folder}/awards.log" }
 fn end_path(folder: Path) -> Path { "{folder}/awards.end" }
 
-// awards.end is one frame with nothing before it.
-const end_file_start = Position { salt: 0, offset: 0 }
-
-fn acknowledge(folder: Path, end: Position) {
-  io.save(end_path(folder), frames.encode(bytes.encode(end), end_file_start))
+fn acknowledge(folder: Path, acknowledged: Acknowledged) {
+  io.save(end_path(folder), acknowledged.file())
 }
 
-// Returns none before the first commit.
-fn acknowledged_end(folder: Path) -> Position? {
-  saved = io.read(end_path(folder)) catch io.Error { reason: :missing, .. } { return none }
+fn read_acknowledged(folder: Path) -> Acknowledged {
+  file = io.read(end_path(folder)) catch io.Error { reason: :missing, .. } {
+    return Acknowledged.nothing()
+  }
 
-  // Earlier versions saved the position with no frame around it.
-  payload = frames.decode(saved, end_file_start) else saved
-  bytes.try_decode<Position>(payload) else fail FolderError.damaged_end
+  Acknowledged.of_file(file) else fail FolderError.damaged_end
 }
 
 // The register that a file holds, as far as `end`.
@@ -103,15 +100,17 @@ fn Replica.catch_up(edit self, tail: [u8]) {
   @end = scan.end
 }
 
-// An end with another salt is from before a compaction, and says nothing about this file.
-fn Replica.check_reaches(self, acknowledged: Position?) {
-  claim if acknowledged is some(end) and end.salt == @end.salt {
-    succeeds == (end.offset <= @end.offset)
+fn Replica.check_reaches(self, acknowledged: Acknowledged) {
+  // A log that awards.end names is accepted exactly if it has all that was acknowledged.
+  claim if any end in acknowledged.ends { end.salt == @end.salt } {
+    succeeds == any end in acknowledged.ends { end.salt == @end.salt and end.offset <= @end.offset }
+  } else {
+    succeeds == acknowledged.allows_other_logs
   }
 
-  if acknowledged is some(end) and end.salt == @end.salt and end.offset > @end.offset {
-    fail Damaged { offset: @end.offset }
-  }
+  if acknowledged.ends.any(end => end.salt == @end.salt and end.offset <= @end.offset) { return }
+  if acknowledged.ends.any(end => end.salt == @end.salt) { fail Damaged { offset: @end.offset } }
+  if not acknowledged.allows_other_logs { fail FolderError.wrong_log }
 }
 
 fn Replica.replay(edit self, later: [frames.Frame]) {
@@ -155,14 +154,15 @@ fn Replica.replay(edit self, later: [frames.Frame]) {
   }
 }
 
+fn new_salt() -> u32 { Random.bytes(4).le32(0) else panic("four bytes make a u32") }
+
 // Returns a whole file that holds just this register.
-fn snapshot_file(register: Register) -> List<u8> {
+fn snapshot_file(register: Register, salt: u32) -> List<u8> {
   // It's a file of the form that `Replica.of_file` reads back.
   claim frames.first_position(result) returns begin and any saved: List<u8> {
     bytes.spells(saved, register) and frames.has_only_frames(result[begin.offset..], begin, [saved])
   }
 
-  salt = Random.bytes(4).le32(0) else panic("four bytes make a u32")
   header = frames.file_header(salt)
   start = Position { salt, offset: header.size }
   payload = bytes.encode(register)
@@ -184,7 +184,7 @@ pub fn create(folder: Path, register: Register) {
   io.make_folders(folder)
   _lock = io.lock("{folder}/")
   if has_register(folder) { fail FolderError.already_exists }
-  io.save(log_path(folder), snapshot_file(register))
+  io.save(log_path(folder), snapshot_file(register, new_salt()))
 }
 
 // Opening the log to append would create it, so every way in looks first.
@@ -199,7 +199,7 @@ pub fn read(folder: Path) -> Register {
 
   turn = take_turn(folder, shared: true)
   file = io.read(log_path(folder))
-  acknowledged = acknowledged_end(folder)
+  acknowledged = read_acknowledged(folder)
   _ = take turn
   replica = Replica.of_file(file)
   replica.check_reaches(acknowledged)
@@ -215,7 +215,7 @@ pub fn open(folder: Path) -> Store {
   turn = take_turn(folder)
   log = io.open_appender(log_path(folder))
   file = log.file.read_all()
-  acknowledged = acknowledged_end(folder)
+  acknowledged = read_acknowledged(folder)
   bookmark = log.into_bookmark()
   _ = take turn
   replica = Replica.of_file(file)
@@ -258,7 +258,7 @@ pub fn Store.commit<E>(edit self, choose: fn(Register) -> List<Request> fails E)
   }
 
   _turn = take_turn(@folder)
-  var log = @open_log()
+  var log = @open_log(read_acknowledged(@folder))
   entries = @replica.register.perform_each(choose(@replica.register))
 
   // A writer that was killed may have left a torn frame, or a whole one that it hadn't synced.
@@ -271,7 +271,7 @@ pub fn Store.commit<E>(edit self, choose: fn(Register) -> List<Request> fails E)
     @replica.end = @replica.end.after(frame.size)
   }
 
-  acknowledge(@folder, @replica.end)
+  acknowledge(@folder, Acknowledged.up_to(@replica.end))
   @bookmark = log.into_bookmark()
 }
 
@@ -280,13 +280,21 @@ pub fn Store.compact(edit self) {
   claim before io.save(_, _, _) { take_turn returned _ and Replica.check_reaches returned _ }
 
   _turn = take_turn(@folder)
-  _ = @open_log()
-  io.save(log_path(@folder), snapshot_file(@replica.register))
+  acknowledged = read_acknowledged(@folder)
+  _ = @open_log(acknowledged)
+  salt = new_salt()
+  file = snapshot_file(@replica.register, salt)
+  end = Position { salt, offset: file.size }
+
+  // A crash may leave either log, so awards.end allows both until the new one is in place.
+  acknowledge(@folder, acknowledged.or_up_to(end))
+  io.save(log_path(@folder), file)
+  acknowledge(@folder, Acknowledged.up_to(end))
 }
 
 // Brings the replica up to date, during a turn. It uses up the bookmark, so unless the turn ends
 // well and leaves another, the next one reads the whole file and discards a half-changed replica.
-fn Store.open_log(edit self) -> io.Appender {
+fn Store.open_log(edit self, acknowledged: Acknowledged) -> io.Appender {
   log = io.open_appender(log_path(@folder), @bookmark.take())
   match log.change {
     :same => {}
@@ -294,6 +302,6 @@ fn Store.open_log(edit self) -> io.Appender {
     :other => @replica = Replica.of_file(log.file.read_all())
   }
 
-  @replica.check_reaches(acknowledged_end(@folder))
+  @replica.check_reaches(acknowledged)
   log
 }

@@ -137,6 +137,19 @@ test "an awards.end from before it had a checksum still guards the log" {
   expect read("db") fails Damaged { .. }
 }
 
+test "compactions that are cut short, one after another, leave every record readable" {
+  var store = new_store()
+  store.put("A1")
+  for _ in 0..2 {
+    Fs.failing_changes = [each(0..20)]
+    store.compact() catch _ {}
+    Fs.failing_changes = []
+  }
+
+  Disk.restart(each(0..4))
+  expect saved_ids() == ["A1"]
+}
+
 test "a register is neither made by accident nor made twice" {
   io.make_folders("db")
   expect open("db") fails FolderError.no_register
