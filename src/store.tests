@@ -57,6 +57,20 @@ test "a transaction that a power cut left as zeros is ignored, whatever the log'
   expect saved_ids() == ["A1", "A2"]
 }
 
+test "an edit isn't acknowledged on top of a transaction that a failed sync lost" {
+  var store = new_store()
+  store.put("A1")
+
+  // The sync after the write fails, and so does the cut that would take the write back.
+  Fs.failing_changes = [2, 0]
+  expect store.put("A2".repeat(5000)) fails io.Error { .. }
+  expect Fs.has_lost_writes()
+  var next = open("db")
+  next.put("A3")
+  Disk.restart(0)
+  expect saved_ids().has("A3")
+}
+
 type Damage = flipped | cut_off | zeroed_to_the_end
 
 test "damage anywhere in the log is reported, and nothing is written over it" {
