@@ -71,6 +71,37 @@ test "an edit isn't acknowledged on top of a transaction that a failed sync lost
   expect saved_ids().has("A3")
 }
 
+// A large transaction reaches new blocks, which a failed sync loses in another way.
+type Work = small_put | large_put | empty_commit | compact
+
+// Returns whether the work was acknowledged.
+fn Store.attempt(edit self, work: Work, id: Str) -> Bool {
+  {
+    match work {
+      :small_put => @put(id)
+      :large_put => @commit(_ => [:put(id, []), :put(id.repeat(5000), [])])
+      :empty_commit => @commit(_ => [])
+      :compact => @compact()
+    }
+  } catch io.Error { .. } {
+    return false
+  }
+
+  true
+}
+
+test "whatever is acknowledged after a run of disk errors lasts through a power cut" {
+  var failing = new_store(), next = open("db")
+  failing.put("A1")
+  Fs.failing_changes = [each(0..16)][..] + List.filled(each(0..3), 0)
+  _ = failing.attempt(each(Work.all), "A2")
+  Fs.failing_changes = []
+  expect next.attempt(each(Work.all), "A3")
+  acknowledged = copy next.register()
+  Disk.restart(each(0..2))
+  expect read("db") == acknowledged and acknowledged.records.has("A1")
+}
+
 type Damage = flipped | cut_off | zeroed_to_the_end
 
 test "damage anywhere in the log is reported, and nothing is written over it" {
