@@ -40,6 +40,8 @@ The spec leaves these to the builder. Each has an answer for now, which the owne
 - `list` prints values exactly, in byte order of id, and doesn't mark cells that a spreadsheet would
   run as formulas. `get` and `status` replace control characters.
 - Old and deleted values stay in the log until `compact`, which holds other commands up while it writes.
+- A write compacts the log first if the one before it was cut short between saving and being
+  acknowledged, or if `awards.end` was deleted. So it needs room for a second copy of the records.
 - A damaged log is never repaired or written over. Restore the whole folder from a backup, or delete
   `awards.end` to accept a log that has lost its last transactions, or that came from elsewhere.
 - Another log in place of the current one is only noticed once this version has written to the folder.

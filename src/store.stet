@@ -24,9 +24,11 @@ pub type FolderError = no_register | already_exists | damaged_end | lost_log | w
 fn log_path(folder: Path) -> Path { "{folder}/awards.log" }
 fn end_path(folder: Path) -> Path { "{folder}/awards.end" }
 
-fn acknowledge(folder: Path, acknowledged: Acknowledged) {
+fn save_acknowledged(folder: Path, acknowledged: Acknowledged) {
   io.save(end_path(folder), acknowledged.file())
 }
+
+fn acknowledge(folder: Path, end: Position) { save_acknowledged(folder, Acknowledged.up_to(end)) }
 
 fn read_acknowledged(folder: Path) -> Acknowledged {
   file = io.read(end_path(folder)) catch io.Error { reason: :missing, .. } {
@@ -184,7 +186,10 @@ pub fn create(folder: Path, register: Register) {
   io.make_folders(folder)
   _lock = io.lock("{folder}/")
   if has_register(folder) { fail FolderError.already_exists }
-  io.save(log_path(folder), snapshot_file(register, new_salt()))
+  salt = new_salt()
+  file = snapshot_file(register, salt)
+  io.save(log_path(folder), file)
+  acknowledge(folder, Position { salt, offset: file.size })
 }
 
 // Opening the log to append would create it, so every way in looks first.
@@ -258,10 +263,19 @@ pub fn Store.commit<E>(edit self, choose: fn(Register) -> List<Request> fails E)
   }
 
   _turn = take_turn(@folder)
-  var log = @open_log(read_acknowledged(@folder))
+  acknowledged = read_acknowledged(@folder)
+  var log = @open_log(acknowledged)
+
+  // A transaction that wasn't acknowledged may be one whose sync failed. That reads back until the
+  // power fails, but no later sync saves it, so nothing may be added after it.
+  if not acknowledged.ends.has(@replica.end) {
+    @replace_log(acknowledged)
+    log = io.open_appender(log_path(@folder))
+  }
+
   entries = @replica.register.perform_each(choose(@replica.register))
 
-  // A writer that was killed may have left a torn frame, or a whole one that it hadn't synced.
+  // A writer that was killed may have left a torn frame, or a new log whose name it hadn't synced.
   log.cut_to(@replica.end.offset)
   log.sync()
   if not entries.is_empty() {
@@ -271,7 +285,7 @@ pub fn Store.commit<E>(edit self, choose: fn(Register) -> List<Request> fails E)
     @replica.end = @replica.end.after(frame.size)
   }
 
-  acknowledge(@folder, Acknowledged.up_to(@replica.end))
+  acknowledge(@folder, @replica.end)
   @bookmark = log.into_bookmark()
 }
 
@@ -282,14 +296,20 @@ pub fn Store.compact(edit self) {
   _turn = take_turn(@folder)
   acknowledged = read_acknowledged(@folder)
   _ = @open_log(acknowledged)
+  @replace_log(acknowledged)
+}
+
+// Saves the replica as a new log, during a turn in which it has been brought up to date.
+fn Store.replace_log(edit self, acknowledged: Acknowledged) {
   salt = new_salt()
   file = snapshot_file(@replica.register, salt)
   end = Position { salt, offset: file.size }
 
   // A crash may leave either log, so awards.end allows both until the new one is in place.
-  acknowledge(@folder, acknowledged.or_up_to(end))
+  save_acknowledged(@folder, acknowledged.or_up_to(end))
   io.save(log_path(@folder), file)
-  acknowledge(@folder, Acknowledged.up_to(end))
+  save_acknowledged(@folder, Acknowledged.up_to(end))
+  @replica.end = end
 }
 
 // Brings the replica up to date, during a turn. It uses up the bookmark, so unless the turn ends

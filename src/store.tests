@@ -48,9 +48,12 @@ test "a transaction that a power cut left as zeros is ignored, whatever the log'
   salt: u32 = 0xf39818b6 ^ 4096
   header = frames.file_header(salt)
   snapshot = bytes.encode(Register([Column { name: "amount", kind: :money }]))
-  Fs.files["db/awards.log"] = header + frames.encode(snapshot, frames.first_position(header))
+  file = header + frames.encode(snapshot, frames.first_position(header))
+  Fs.files["db/awards.log"] = file
+  acknowledge("db", Position { salt, offset: file.size })
   var store = open("db")
   store.put("A1")
+  expect store.replica.end.salt == salt
   io.save(log_path("db"), log_bytes() + List.filled(8192, u8(0)))
   expect saved_ids() == ["A1"]
   store.put("A2")
