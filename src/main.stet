@@ -39,6 +39,9 @@ fn run(folder: Path, command: Command) {
     }
   }
 
+  // Output that's lost is a failure that main reports. Console.print can't fail, so it won't do.
+  claim never uses Console except [io.with_stdout]
+
   match command {
     :init(columns) => store.create(folder, Register(columns.map(argument => argument.column)))
     :put(id, assignments) => put(folder, id, assignments.map(assignment => assignment.field))
