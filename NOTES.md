@@ -25,6 +25,7 @@ The spec leaves these to the builder. Each has an answer for now, which the owne
 - One migration runs at a time. One that's rolled back stops its `migrate run` with exit code 1.
 - `migrate run` after the switch, and `migrate rollback` after a rollback, succeed and change nothing,
   so either can be repeated after a kill.
+- `migrate run` stops after a step whose line can't be printed, and can be run again.
 - `put` and `import` add a record if its id is new, and otherwise set only the fields that they name.
   `NAME=` makes a field blank.
 - An import is refused whole if a row is bad or an id appears twice.

@@ -33,8 +33,9 @@ The other commands are `get`, `delete`, `import` (CSV, as `list` prints it), `st
 | 0 | Done. A change is on the disk, and so *acknowledged*. |
 | 1 | Refused, and nothing changed. |
 | 2 | The command line is wrong. |
-| 3 | A file is damaged or couldn't be used. The change was made whole or not at all. |
+| 3 | A file is damaged or couldn't be used, or output was lost. The change was made whole or not at all. |
 | 4 | The switch is held off by the records that are named. |
+| 141 | The reader of the output went away, as after `\| head`. Otherwise like 3. |
 
 ## Migrations
 `migrate add`, `retype` or `split` begins one. `migrate run` takes it through the stages from wherever

@@ -63,7 +63,7 @@ fn put(folder: Path, id: Str, fields: [Field]) { edit_records(folder, [:put(id, 
 fn import_csv(folder: Path, file: [u8]) {
   requests = imports.requests(file)
   edit_records(folder, requests)
-  Console.print("imported {requests.size.with_noun("record", "records")}")
+  print_line("imported {requests.size.with_noun("record", "records")}")
 }
 
 // An edit that won't convert is saved all the same, and its author hears of it at once.
@@ -97,14 +97,14 @@ fn migrate(folder: Path, action: MigrateCommand) {
     }
     :rollback => {
       opened.commit(register => runner.rollback_requests(register))
-      Console.print("rolled back")
+      print_line("rolled back")
     }
   }
 }
 
 fn begin(edit opened: Store, plan: Plan) {
   opened.commit(_ => [:begin(plan)])
-  Console.print(reports.stage_line(opened.register()))
+  print_line(reports.stage_line(opened.register()))
 }
 
 fn take_step(edit opened: Store, edit stepper: Runner) -> Step {
@@ -116,11 +116,13 @@ fn take_step(edit opened: Store, edit stepper: Runner) -> Step {
   })
 
   step = chosen else panic("a commit that succeeds has chosen its requests")
-  Console.print(reports.step_line(step, opened.register()))
+  print_line(reports.step_line(step, opened.register()))
   step
 }
 
 fn print(text: Str) { io.with_stdout(add => add(text)) }
+
+fn print_line(line: Str) { print("{line}\n") }
 
 fn warn(message: Str) { Log.line("awards: {system.unquoted_line(message)}") }
 
