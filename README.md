@@ -76,7 +76,8 @@ records, and 0.3 s and 450 MB with a million.
   and between whole numbers and money every cent is kept. An added column holds what its fill means.
 - A split's parts make up all of its source's text, and each column holds what its own part means.
 - Blanks and retypes to text always convert, and so does a number that's written as `list` would print
-  it in the new column. A split is only stuck on the wrong number of parts, or one that doesn't fit.
+  it in the new column. Money converts to a whole number exactly if it has no cents, and back if it
+  fits. A split is only stuck on the wrong number of parts, or one that doesn't fit.
 - A whole number is accepted exactly if it's written plainly or with commas in threes. For money, the
   proof passes over commas and `$`, so where those may stand is only tested: that `12,50` is refused,
   and that `$1,200.5` and `1200` are accepted. Which dates are accepted is only tested too.
@@ -89,7 +90,8 @@ its new columns, once filled, hold the conversion of its latest edit and never a
   removes the record. Neither changes another record, and a refused request changes nothing.
 - Beginning, advancing, backfilling and rolling back change no record and no visible column.
 - After backfill, either the switch happens or it names exactly the records that won't convert, each
-  with its problem. It keeps every record, and leaves their other columns as they were.
+  with its problem. It keeps every record, converts the value in the column that was named, and leaves
+  the other columns as they were.
 - Rollback is accepted exactly while a migration is under way, and the switch ends that.
 - Which plans may begin, and that column names stay different, are only tested.
 

@@ -23,9 +23,10 @@ pub data EndedMigration { plan: Plan, outcome: Outcome }
 
 // It replaces the column that the plan names and no other, or else adds to the end.
 pub spec fn Migration.suits(self, columns: [Column]) -> Bool {
-  match @plan.source() {
-    some(name) => columns.get(@start)?.name == name and @end == @start + 1
-    none => @start == columns.size and @end == columns.size
+  match @plan {
+    :add(_, _) => @start == columns.size and @end == columns.size
+    :retype(column) => columns.get(@start)?.name == column.name and @end == @start + 1
+    :split(source, _, _) => columns.get(@start)?.name == source and @end == @start + 1
   }
 }
 
@@ -65,5 +66,8 @@ pub fn Migration.spliced<T: Copy>(self, row: [T], new: [T]) -> List<T> {
 
 // Converts a record's cells. An added column starts past the last cell, and so has no source.
 pub fn draft_for(plan: Plan, start: Size, cells: [Value]) -> Draft {
+  // The register's claims go by this function, so this is what ties them to the record's own value.
+  claim if start < cells.size { result == plan.convert(cells[start]) }
+
   plan.convert(cells.get(start) else :empty)
 }

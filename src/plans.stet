@@ -77,6 +77,15 @@ pub fn Plan.convert(self, value: Value) -> Draft {
   claim if value is :empty and self is not :add(_, _) { result is :converted(_) }
   claim if self is :retype(column) and column.kind is :text { result is :converted(_) }
 
+  // So do whole dollars to a whole number, and a whole number to money if it fits.
+  claim if self is :retype(column) and column.kind is :integer and value is :money(amount) {
+    (result is :converted(_)) == (amount.units % 100 == 0)
+  }
+
+  claim if self is :retype(column) and column.kind is :money and value is :integer(number) {
+    (result is :converted(_)) == (Int.min_value() <= number * 100 <= Int.max_value())
+  }
+
   // Text that a put would accept in the new column converts.
   claim if self is :retype(column) and value is :text(words) {
     (result is :converted(_)) == (column.kind.read(words) is not none)

@@ -10,7 +10,7 @@ import bytes { Bytes }
 import io
 import ./acknowledgments { Acknowledged }
 import ./frames { Damaged, Position }
-import ./register { Entry, Register, Request }
+import ./register { Entry, Register, Request, equal_registers_are_alike }
 
 data Transaction { entries: List<Entry> }
 
@@ -83,6 +83,14 @@ fn Replica.of_file(file: [u8]) -> Replica {
   register = bytes.try_decode<Register>(snapshot.payload) else fail Damaged { offset: start.offset }
   var replica = Replica { register, end: scan.end }
   replica.replay(scan.frames[1..])
+
+  // This step only makes the proof quicker.
+  prove every latest: Register {
+    if latest == replica.register and latest.is_sound() { replica.register.is_sound() }
+  } by {
+    if latest == replica.register { equal_registers_are_alike(latest, replica.register) }
+  }
+
   replica
 }
 
