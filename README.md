@@ -108,9 +108,12 @@ its new columns, once filled, hold the conversion of its latest edit and never a
   catches up. This supposes that each writer started from what the one before it left, and had the
   same conversion rules as the reader.
 - A commit adds the entries that it has just performed. It only succeeds once they're synced and
-  `awards.end` has been saved after them, and only the store changes files.
+  `awards.end` has been saved durably after them, and only the store changes files.
+- `awards.end` reads back as it was saved. A log that it names passes its check exactly if it reaches
+  the acknowledged end. Zeros after the last frame are always taken for a torn write.
 - The proofs stop at the disk. That the lock keeps writers apart, that frames are added at the right
-  offset, and that the file then holds what was written, are only tested.
+  offset and acknowledged at it, and that the file then holds what was written, are only tested. So
+  is all of compaction but the form of its file, and that it checks the old log first.
 
 **Checked on every read:** the log's checksums, its salt and length against `awards.end`, and that
 file's own checksum. Saved conversions aren't worked out again, so a log that was forged with good
@@ -119,7 +122,8 @@ been compacted since the copy was made.
 
 **Only tested,** besides what's named above:
 - That acknowledged edits last, and that a migration resumes or rolls back, under simulated kills,
-  power cuts, disk faults and races (src/faults.tests), and under real kills (test/kills.py).
+  power cuts, disk faults and races (src/faults.tests), under runs of disk errors (src/store.tests),
+  and under real kills (test/kills.py).
 - That a changed, zeroed, shortened, older or missing log is reported, and a changed `awards.end`.
 - That a migration gives the same records as converting them all at once, against a plain model, in
   memory and through two stores that compact and restart (src/model.tests).

@@ -25,7 +25,11 @@ pub fn Acknowledged.or_up_to(self, end: Position) -> Acknowledged {
 // The file is one frame with nothing before it.
 const file_start = Position { salt: 0, offset: 0 }
 
-pub fn Acknowledged.file(self) -> List<u8> { frames.encode(bytes.encode(self), file_start) }
+pub fn Acknowledged.file(self) -> List<u8> {
+  claim Acknowledged.of_file(result) == self
+
+  frames.encode(bytes.encode(self), file_start)
+}
 
 // Returns none if the file is damaged.
 pub fn Acknowledged.of_file(file: [u8]) -> Acknowledged? {

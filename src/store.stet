@@ -25,10 +25,19 @@ fn log_path(folder: Path) -> Path { "{folder}/awards.log" }
 fn end_path(folder: Path) -> Path { "{folder}/awards.end" }
 
 fn save_acknowledged(folder: Path, acknowledged: Acknowledged) {
+  claim before io.save(_, file, durable) { durable and Acknowledged.of_file(file) == acknowledged }
+  claim if succeeds { io.save returned _ }
+
   io.save(end_path(folder), acknowledged.file())
 }
 
-fn acknowledge(folder: Path, end: Position) { save_acknowledged(folder, Acknowledged.up_to(end)) }
+// From now on, only this log will do, and only if it reaches `end`.
+fn acknowledge(folder: Path, end: Position) {
+  claim before save_acknowledged(_, saved) { saved.ends == [end] and not saved.allows_other_logs }
+  claim if succeeds { save_acknowledged returned _ }
+
+  save_acknowledged(folder, Acknowledged.up_to(end))
+}
 
 fn read_acknowledged(folder: Path) -> Acknowledged {
   file = io.read(end_path(folder)) catch io.Error { reason: :missing, .. } {
@@ -265,7 +274,8 @@ pub fn Store.commit<E>(edit self, choose: fn(Register) -> List<Request> fails E)
       and (entries.is_empty() or io.Appender.add returned _)
   }
 
-  // Nothing is cut off the log until it has been read and found whole.
+  // Nothing is cut off the log or saved over it until it has been read and found whole.
+  claim before io.save(_, _, _) { take_turn returned _ and Replica.check_reaches returned _ }
   claim before io.Appender.cut_to(_, _) {
     take_turn returned _ and Replica.check_reaches returned _
   }
