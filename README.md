@@ -93,7 +93,8 @@ its new columns, once filled, hold the conversion of its latest edit and never a
   with its problem. It keeps every record, converts the value in the column that was named, and leaves
   the other columns as they were.
 - Rollback is accepted exactly while a migration is under way, and the switch ends that.
-- Which plans may begin, and that column names stay different, are only tested.
+- No register is made, and no plan begins, that would give two columns one name. Which other plans
+  may begin is only tested.
 
 **Runs** (src/runner.stet, src/proofs/runner.stet)
 - From any stage, a new runner comes to an end: at the switch, ready for it with `--no-switch`, or

@@ -26,11 +26,25 @@ pub fn position(columns: [Column], name: Str) -> Size? {
   columns.find_where(column => column.name == name)
 }
 
+// No column has the name of another, or of the id.
+pub spec fn have_own_names(columns: [Column]) -> Bool {
+  every at, column in columns {
+    column.name != id_name and every earlier in 0..at { columns[earlier].name != column.name }
+  }
+}
+
 // Returns the first name that's already taken, by the id or by an earlier column.
 pub fn repeated_name(columns: [Column]) -> Text? {
+  claim (result is none) == have_own_names(columns)
+
   var taken = Set<Text>()
   taken.add(id_name)
-  for column in columns {
+  for at, column in columns {
+    invariant have_own_names(columns[..at])
+    invariant every name: Text {
+      taken.has(name) == (name == id_name or any earlier in 0..at { columns[earlier].name == name })
+    }
+
     if taken.has(column.name) { return column.name }
     taken.add(column.name)
   }

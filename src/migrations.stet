@@ -33,6 +33,9 @@ pub spec fn Migration.suits(self, columns: [Column]) -> Bool {
 // Checks that the plan suits these columns.
 pub fn Migration.new(plan: Plan, columns: [Column]) -> Migration {
   claim if succeeds { result.plan == plan and result.suits(columns) }
+  claim if succeeds {
+    layout.have_own_names(columns[..result.start] + plan.new_columns() + columns[result.end..])
+  }
 
   var start = columns.size, end = columns.size
   if plan.source() is some(name) {

@@ -127,7 +127,8 @@ pub spec fn Register.is_held_off_by(self, named: [StuckRecord]) -> Bool {
 }
 
 pub fn Register.new(columns: [Column]) -> Register {
-  claim if succeeds { result.is_sound() }
+  claim succeeds == layout.have_own_names(columns)
+  claim if succeeds { result.is_sound() and result.columns == columns }
 
   if layout.repeated_name(columns) is some(name) { fail Refusal.name_taken(name) }
   Register { columns, records: Map(), migration: none, history: [] }
