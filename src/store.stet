@@ -94,10 +94,14 @@ fn Replica.of_file(file: [u8]) -> Replica {
   replica.replay(scan.frames[1..])
 
   // This step only makes the proof quicker.
-  prove every latest: Register {
-    if latest == replica.register and latest.is_sound() { replica.register.is_sound() }
+  prove every first: Register, commits: List<Commit> {
+    if first.is_sound() and after_commits(first, commits) == replica.register {
+      replica.register.is_sound()
+    }
   } by {
-    if latest == replica.register { equal_registers_are_alike(latest, replica.register) }
+    if after_commits(first, commits) is some(latest) and latest == replica.register {
+      equal_registers_are_alike(latest, replica.register)
+    }
   }
 
   replica

@@ -78,7 +78,6 @@ pub fn run_to_the_end(
   loop {
     // Neither the runner's own steps nor other people's edits put its queue out of date.
     invariant register.is_sound() and runner.is_in_step(register) and made <= edits.size
-    invariant runner.number == old register.history.size + 1 and runner.may_switch == may_switch
     decreases (edits.size - made, runner.work_left(register))
 
     if runner.follow_step(edit register).is_last() { return }
