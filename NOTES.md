@@ -10,6 +10,15 @@ The spec leaves these to the builder. Each has an answer for now, which the owne
   are only read as 2027-03-04, since 03/04/2027 could be either of two days.
 - **Does an earlier version have to read a folder that this one has written?** It's taken not to. It
   reports this one's `awards.end` as damaged, and reads the log once that file is deleted.
+- **Should a value whose separators overlap hold off the switch?** It doesn't. They're found from the
+  left, so `1---2` on `--` gives `1` and `-2`, though `1-` and `2` would fit as well.
+- **Should `list` guard against spreadsheet formulas?** It doesn't, so that its output imports again
+  exactly. A spreadsheet may run a cell that begins with `=`.
+- **Should an id that can't be typed be refused?** `import` takes any id. One with a NUL in it can be
+  listed and imported again, but no command line can name it to `get` or `delete`.
+- **Do the files have to stand up to someone who replaces them on purpose?** They're taken not to. A
+  longer log from a copy of the same folder is believed, though it lacks the edits made here since. One
+  that's forged with good checksums is believed too, or makes commands panic with exit code 101.
 
 ## Rules that must always hold
 1. An edit that was acknowledged is never lost, whenever the process is killed or the power fails.
@@ -34,12 +43,10 @@ The spec leaves these to the builder. Each has an answer for now, which the owne
   place, and an added column comes last.
 - `--fill` goes to every record that exists at the switch. It isn't a default for later ones.
 - A conversion keeps the value and not its spelling, so `$1,200.5` becomes `1200.50`.
-- A split works on a value as `list` prints it, and finds separators from the left, so `a---b` on `--`
-  gives `a` and `-b`.
+- A split works on a value as `list` prints it.
 - A stuck record is fixed in the old layout. If a name has too many parts for a split, reword it, or
   roll back and choose another separator.
-- `list` prints values exactly, in byte order of id, and doesn't mark cells that a spreadsheet would
-  run as formulas. `get` and `status` replace control characters.
+- `list` prints values exactly, in byte order of id. `get` and `status` replace control characters.
 - Old and deleted values stay in the log until `compact`, which holds other commands up while it writes.
 - A write compacts the log first if the one before it was cut short between saving and being
   acknowledged, or if `awards.end` was deleted. So it needs room for a second copy of the records.

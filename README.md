@@ -111,7 +111,7 @@ its new columns, once filled, hold the conversion of its latest edit and never a
 - A commit adds the entries that it has just performed. It only succeeds once they're synced and
   `awards.end` has been saved durably after them, and only the store changes files.
 - `awards.end` reads back as it was saved. A log that it names passes its check exactly if it reaches
-  the acknowledged end. Zeros after the last frame are always taken for a torn write.
+  the acknowledged end. A tail of nothing but zeros is always read as a torn end.
 - The proofs stop at the disk. That the lock keeps writers apart, that frames are added at the right
   offset and acknowledged at it, and that the file then holds what was written, are only tested. So
   is all of compaction but the form of its file, and that it checks the old log first.
