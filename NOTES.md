@@ -1,36 +1,57 @@
 # Notes
 
 ## Open questions
-The spec leaves these to the builder. Each has an answer for now, which the owner may want to change.
-- **When is rollback refused?** From the switch on. After it, an edit may hold what the old layout
-  has no place for, so going back could lose it.
-- **Should an edit that won't convert be refused during a migration?** It's accepted, since the
-  office can't stop editing. Its record is named, and holds off the switch like any other.
-- **Whose way of writing amounts and dates?** Amounts are dollars and cents, as in $1,200.50. Dates
-  are only read as 2027-03-04, since 03/04/2027 could be either of two days.
-- **Does an earlier version have to read a folder that this one has written?** It's taken not to. It
-  reports this one's `awards.end` as damaged, and reads the log once that file is deleted.
-- **Should a value whose separators overlap hold off the switch?** It doesn't. They're found from the
-  left, so `1---2` on `--` gives `1` and `-2`, though `1-` and `2` would fit as well.
-- **Should `list` guard against spreadsheet formulas?** It doesn't, so that its output imports again
-  exactly. A spreadsheet may run a cell that begins with `=`.
-- **Should an id that can't be typed be refused?** `import` takes any id. One with a NUL in it can be
-  listed and imported again, but no command line can name it to `get` or `delete`.
-- **Do the files have to stand up to someone who replaces them on purpose?** They're taken not to. A
-  longer log from a copy of the same folder is believed, though it lacks the edits made here since. One
-  that's forged with good checksums is believed too, or makes commands panic with exit code 101.
+Each has an answer for now, which the owner may want to change.
+- **Should `migrate load` refuse a review from an earlier migration?** Only if its header differs,
+  since nothing else in the file says where it came from. So work on a review outlasts a rollback, and
+  its rows are checked against the records and types as they are now.
+- **Should `migrate load` skip a record that a colleague has corrected since the review?** It doesn't.
+  Only a changed source value puts a row out of date, so the row replaces that correction.
 
 ## Rules that must always hold
 1. An edit that was acknowledged is never lost, whenever the process is killed or the power fails.
 2. Backfill never replaces my newer edit with a stale value.
-3. No value changes its meaning in a migration. If one can't be converted, I'm told which record it's
-   in, and the switch waits until it's fixed.
+3. No value changes its meaning in a migration, unless I correct it by hand. If one can't be converted,
+   I'm told which record it's in, and the switch waits until it's fixed or corrected.
 4. Until the switch, I can read and write in the old layout as if there were no migration.
 5. A migration that was interrupted can always be resumed, or rolled back until the switch, and a
    rollback keeps every edit.
 6. A damaged file is reported, and is never passed off as fewer or different records.
+7. The switch gives every record exactly the values that a review just before it shows.
+8. A correction is never applied to a source value other than the one it was made for.
+9. An acknowledged correction survives backfill, compaction and kills, until it's replaced or dropped.
 
 ## Other rules
+### Settled by the owner
+- Rollback is refused from the switch on, since a later edit may hold what the old layout has no place for.
+- An edit that won't convert is accepted during a migration. Its record is named, and holds off the switch.
+- Amounts are dollars and cents, as in $1,200.50. Dates are only read as 2027-03-04.
+- An earlier version doesn't have to read a folder that this one has written, and may call it damaged.
+- Separators that overlap don't hold off the switch. They're found from the left, so `1---2` on `--`
+  gives `1` and `-2`.
+- `list` doesn't guard against spreadsheet formulas, so that its output imports again exactly.
+- `import` takes any id, even one with a NUL in it, which no command line can name.
+- The files don't have to stand up to someone who replaces them on purpose. A longer log from a copy of
+  the same folder is believed. So is one that's forged with good checksums, or it makes commands panic.
+
+### Reviews and corrections
+- `migrate review`, `correct`, `uncorrect` and `load` work at every stage of a retype or a split, and
+  are refused at any other time.
+- A review is quoted and ordered as `list` is, so it doesn't guard against formulas either.
+- Any record may be corrected. A correction names each new column once and no other, its values are
+  read as `put` reads them, and it replaces an earlier one. `uncorrect` is refused if there's none.
+- A corrected record doesn't hold off the switch, and no command says that it won't convert.
+- A `put` or `import` that changes the source value drops the correction for good, and names the record.
+  The same value in another spelling, such as `$5` for the amount `5.00`, is no change.
+- A delete drops the record's correction, and a rollback drops them all, without naming any.
+- A loaded row asks for a correction if its result is `set`, or `stuck` with a new cell filled in, even
+  by a space. It's out of date if its record is gone, or its old cell isn't what `list` would print now.
+- A load is refused whole if its header isn't the review's, in the same order, a row is malformed or has
+  no id, an id appears twice, a result is unknown, or an asking row has a value that doesn't fit, even
+  if that row is out of date.
+- A load's counts have commas like the others that are printed, as in `corrected 1,530`.
+
+### The rest
 - One migration runs at a time. One that's rolled back stops its `migrate run` with exit code 1.
 - `migrate run` after the switch, and `migrate rollback` after a rollback, succeed and change nothing,
   so either can be repeated after a kill.
@@ -39,13 +60,11 @@ The spec leaves these to the builder. Each has an answer for now, which the owne
   `NAME=` makes a field blank.
 - An import is refused whole if a row is bad or an id appears twice.
 - Ids and column names are compared exactly. No column may be called `id`, or have `:` or `=` in its name.
-- New columns can't be read or written before the switch. A retype or a split then takes its source's
-  place, and an added column comes last.
+- Before the switch, new columns are only seen in a review, and only set by a correction. A retype or a
+  split then takes its source's place, and an added column comes last.
 - `--fill` goes to every record that exists at the switch. It isn't a default for later ones.
 - A conversion keeps the value and not its spelling, so `$1,200.5` becomes `1200.50`.
 - A split works on a value as `list` prints it.
-- A stuck record is fixed in the old layout. If a name has too many parts for a split, reword it, or
-  roll back and choose another separator.
 - `list` prints values exactly, in byte order of id. `get` and `status` replace control characters.
 - Old and deleted values stay in the log until `compact`, which holds other commands up while it writes.
 - A write compacts the log first if the one before it was cut short between saving and being
