@@ -28,6 +28,7 @@ pub type MigrateCommand =
   | add(column: ColumnArgument, AddOptions)               // begin adding the column NAME:TYPE
   | retype(column: ColumnArgument)                        // begin changing a column to NAME:TYPE
   | split(source: Typed, columns: Columns, SplitOptions)  // begin splitting SOURCE into NAME:TYPEs
+  | review(ReviewOptions)                                 // print each record's new values, as CSV
   | step(StepOptions)                                     // take one stage or batch
   | run(RunOptions)                                       // take all the steps that are left
   | rollback                                              // give the migration up, until the switch
@@ -41,6 +42,10 @@ pub data SplitOptions {
 }
 
 pub type Separator = Words where is_utf8_argument(it), "isn't UTF-8"
+
+pub data ReviewOptions {
+  stuck: Bool,  // only the records that won't convert
+}
 
 const default_batch = 1000
 

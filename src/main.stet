@@ -13,6 +13,7 @@ import ./plans { Plan }
 import ./refusals { Refusal }
 import ./register { Field, Register, Request }
 import ./reports
+import ./reviews
 import ./runner { Runner, Step }
 import ./store { FolderError, Store }
 
@@ -78,31 +79,35 @@ fn edit_records(folder: Path, requests: [Request]) {
 }
 
 fn migrate(folder: Path, action: MigrateCommand) {
-  var opened = store.open(folder)
   match action {
-    :add(new, options) => begin(edit opened, :add(new.column, options.fill))
-    :retype(new) => begin(edit opened, :retype(new.column))
+    :add(new, options) => begin(folder, :add(new.column, options.fill))
+    :retype(new) => begin(folder, :retype(new.column))
     :split(source, into, options) => {
-      begin(edit opened, :split(source, options.on, into.map(new => new.column)))
+      begin(folder, :split(source, options.on, into.map(new => new.column)))
     }
+    :review(options) => print(reviews.review(store.read(folder), only_stuck: options.stuck))
     :step(options) => {
+      var opened = store.open(folder)
       var stepper = Runner(opened.register(), options.batch, may_switch: true)
       _ = take_step(edit opened, edit stepper)
     }
     :run(options) => {
+      var opened = store.open(folder)
       var stepper = Runner(opened.register(), options.batch, may_switch: not options.no_switch)
 
       // The lock has no queue, so without a pause a waiting writer might never get its turn.
       while not take_step(edit opened, edit stepper).is_last() { _ = tasks.sleep(options.pause) }
     }
     :rollback => {
+      var opened = store.open(folder)
       opened.commit(register => runner.rollback_requests(register))
       print_line("rolled back")
     }
   }
 }
 
-fn begin(edit opened: Store, plan: Plan) {
+fn begin(folder: Path, plan: Plan) {
+  var opened = store.open(folder)
   opened.commit(_ => [:begin(plan)])
   print_line(reports.stage_line(opened.register()))
 }

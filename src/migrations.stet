@@ -21,6 +21,9 @@ pub table Outcome | label: Str {
 
 pub data EndedMigration { plan: Plan, outcome: Outcome }
 
+// What the switch would give a record, as things stand.
+pub type Preview = converts(List<Value>) | stuck
+
 // It replaces the column that the plan names and no other, or else adds to the end.
 pub spec fn Migration.suits(self, columns: [Column]) -> Bool {
   match @plan {
@@ -65,6 +68,14 @@ pub spec fn Migration.is_splice<T: Exact + Equal>(self, now: [T], row: [T], new:
 // Returns a row of columns or cells as it will be after the switch.
 pub fn Migration.spliced<T: Copy>(self, row: [T], new: [T]) -> List<T> {
   row[..@start] + new + row[@end..]
+}
+
+// A saved draft is what the switch will use, so a record is only converted here if it has none yet.
+pub fn Migration.preview(self, id: Str, cells: [Value]) -> Preview {
+  match @drafts.get(id) else draft_for(@plan, @start, cells) {
+    :converted(new) => :converts(new)
+    :stuck(_) => :stuck
+  }
 }
 
 // Converts a record's cells. An added column starts past the last cell, and so has no source.

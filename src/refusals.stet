@@ -17,6 +17,7 @@ pub type Refusal =
   | too_few_parts
   | already_migrating
   | not_migrating
+  | not_reviewable
   | out_of_order
   | was_rolled_back(number: Size)
   | has_switched(number: Size)
@@ -38,6 +39,7 @@ pub fn Refusal.message(self) -> Text {
     :too_few_parts => "a split needs at least two new columns"
     :already_migrating => "a migration is under way, so run it or roll it back first"
     :not_migrating => "no migration is under way"
+    :not_reviewable => "only a retype or a split can be reviewed or corrected"
     :out_of_order => "the migration isn't at the stage for that"
     :was_rolled_back(number) => "migration {number} was rolled back"
     :has_switched(number) => "migration {number} has switched, so it can't be rolled back"

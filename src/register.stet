@@ -341,6 +341,13 @@ fn Register.decide(self, request: Request) -> Entry {
 
 fn Register.under_way(self) -> read Migration { @migration else fail Refusal.not_migrating }
 
+// The retype or the split that's under way. An added column has no source values to review.
+pub fn Register.under_review(self) -> read Migration {
+  migration = @under_way()
+  if migration.plan is :add(_, _) { fail Refusal.not_reviewable }
+  migration
+}
+
 // Fails unless every record has been converted.
 pub fn Register.check_ready(self) {
   claim @is_backfilled() == (succeeds or fails :held_off(_))
