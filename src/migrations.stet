@@ -12,7 +12,15 @@ pub table Stage | meaning: Str {
 
 // The new columns will take the place of those in `start..end`. Until then their values are kept
 // apart from the records, in `drafts` by id, so neither backfill nor rollback can harm an edit.
-pub data Migration { plan: Plan, start: Size, end: Size, stage: Stage, drafts: Map<Text, Draft> }
+// Values that were set by hand are apart from both, so backfill can't harm those either.
+pub data Migration {
+  plan: Plan,
+  start: Size,
+  end: Size,
+  stage: Stage,
+  drafts: Map<Text, Draft>,
+  corrections: Map<Text, List<Value>> = Map(),
+}
 
 pub table Outcome | label: Str {
   switched        | "switched"
@@ -22,7 +30,7 @@ pub table Outcome | label: Str {
 pub data EndedMigration { plan: Plan, outcome: Outcome }
 
 // What the switch would give a record, as things stand.
-pub type Preview = converts(List<Value>) | stuck
+pub type Preview = converts(List<Value>) | corrected(List<Value>) | stuck
 
 // It replaces the column that the plan names and no other, or else adds to the end.
 pub spec fn Migration.suits(self, columns: [Column]) -> Bool {
@@ -70,8 +78,15 @@ pub fn Migration.spliced<T: Copy>(self, row: [T], new: [T]) -> List<T> {
   row[..@start] + new + row[@end..]
 }
 
+// The record's new values, if it has been corrected or has a draft that converted.
+pub fn Migration.new_cells(self, id: Str) -> [Value]? {
+  if @corrections.get(id) is some(new) { return new }
+  if @drafts.get(id) is some(:converted(new)) { new } else { none }
+}
+
 // A saved draft is what the switch will use, so a record is only converted here if it has none yet.
 pub fn Migration.preview(self, id: Str, cells: [Value]) -> Preview {
+  if @corrections.get(id) is some(new) { return :corrected(new) }
   match @drafts.get(id) else draft_for(@plan, @start, cells) {
     :converted(new) => :converts(new)
     :stuck(_) => :stuck

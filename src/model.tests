@@ -6,6 +6,7 @@ import ./columns { Column }
 import ./plans { Plan }
 import ./refusals { Refusal }
 import ./register { Entry, Field, Register, Request }
+import ./reviews
 import ./store
 import ./values { Kind }
 
@@ -31,6 +32,8 @@ type Step =
   | backfill(Id)
   | switch
   | roll_back
+  | correct(Id, Word, names_rest: Bool)
+  | uncorrect(Id)
 
 fn plan_for(change: Change) -> Plan {
   match change {
@@ -52,6 +55,11 @@ fn request_for(step: Step) -> Request {
     :backfill(id) => :backfill(id.name)
     :switch => :switch
     :roll_back => :roll_back
+    :correct(id, word, names_rest) => {
+      rest: List<Field> = if names_rest { [Field { name: "rest", text: "by hand" }] } else { [] }
+      :correct(id.name, rest + [Field { name: "a", text: word.text }])
+    }
+    :uncorrect(id) => :uncorrect(id.name)
   }
 }
 
@@ -72,7 +80,8 @@ data Model {
   rows: Map<Text, Row> = Map(),
   change: Change? = none,
   advances: Int = 0,
-  visited: Set<Text> = Set(),  // by backfill or by a mirrored write
+  visited: Set<Text> = Set(),           // by backfill or by a mirrored write
+  corrections: Map<Text, Row> = Map(),  // with just the new columns
 }
 
 // Returns whether the step is allowed.
@@ -81,13 +90,20 @@ fn Model.follow(edit self, step: Step) -> Bool {
     :put(id, is_source, word) => {
       name = if is_source { "a" } else { "b" }
       text = fitted(@kinds[name], word.text) else return false
+      if is_source and @rows.get(id.name)?.get("a") != text {
+        _ = @corrections.swap_remove(id.name)
+      }
+
       @rows.get_or_insert(id.name, Map.of(@kinds.keys(), column => (column, "")))[name] = text
       if @change is not none and @advances >= 1 { @visited.add(id.name) }
     }
-    :delete(id) => return @rows.swap_remove(id.name) is not none
+    :delete(id) => {
+      _ = @corrections.swap_remove(id.name)
+      return @rows.swap_remove(id.name) is not none
+    }
     :begin(change) => {
       if @change is not none or not @allows(change) { return false }
-      (@change, @advances, @visited) = (change, 0, Set())
+      (@change, @advances, @visited, @corrections) = (change, 0, Set(), Map())
     }
     :advance => {
       if @change is none or @advances == 2 { return false }
@@ -99,9 +115,53 @@ fn Model.follow(edit self, step: Step) -> Bool {
     }
     :switch => return @switch()
     :roll_back => return @change.take() is not none
+    :correct(id, word, names_rest) => {
+      kind = match (@change, names_rest) {
+        (some(:retype(new)), false) => new
+        (some(:split), true) => Kind.integer
+        else => return false
+      }
+
+      if not @rows.has(id.name) { return false }
+      var row = Row.of_pairs([("a", fitted(kind, word.text) else return false)])
+      if names_rest { row["rest"] = "by hand" }
+      @corrections[id.name] = row
+    }
+    :uncorrect(id) => return @change is not none and @corrections.swap_remove(id.name) is not none
   }
 
   true
+}
+
+// The row as the switch would leave it, or none if it's stuck.
+fn Model.switched_row(self, id: Str, change: Change) -> Row? {
+  var row = copy @rows[id]
+  correction = @corrections.get(id) else return converted(row, @kinds["a"], change)
+  for name, text in correction { row[name] = text }
+  row
+}
+
+// None of the texts here needs quotes.
+fn Model.review(self) -> Text? {
+  change = try @change
+  if change is :add { return none }
+  names: List<Text> = if change is :split { ["a", "rest"] } else { ["a"] }
+  var text = "id,old:a,{names.map(name => "new:{name}").join(",")},result\n"
+  for id in @rows.keys().sorted() {
+    row = @switched_row(id, change)
+    result = if row is none {
+      "stuck"
+    } else if @corrections.has(id) {
+      "corrected"
+    } else {
+      "converts"
+    }
+
+    new = names.map(name => row?.get(name) else "")
+    text.add("{id},{@rows[id]["a"]},{new.join(",")},{result}\n")
+  }
+
+  text
 }
 
 fn Model.allows(self, change: Change) -> Bool {
@@ -116,9 +176,7 @@ fn Model.switch(edit self) -> Bool {
   change = @change else return false
   if @advances < 2 or @rows.any((id, _) => not @visited.has(id)) { return false }
   var rows = Map<Text, Row>()
-  for id, row in @rows {
-    rows[id] = converted(row, @kinds["a"], change) else return false
-  }
+  for id, _ in @rows { rows[id] = @switched_row(id, change) else return false }
 
   match change {
     :add => @kinds["added"] = :money
@@ -156,8 +214,13 @@ fn rows_of(register: Register) -> Map<Text, Row> {
   rows
 }
 
-// Random steps seldom get a migration to its end, so `finish` tries all that it takes.
-type Move = step(Step) | finish(Change)
+fn review_of(register: Register) -> Text? {
+  some(reviews.review(register, only_stuck: false)) catch Refusal(_) { none }
+}
+
+// Random steps seldom get a migration to its end, so `finish` tries all that it takes, and
+// `correct` all that a correction does.
+type Move = step(Step) | finish(Change) | correct(Id, source: Word, Change, Word)
 
 fn steps_of(move: Move) -> List<Step> {
   match move {
@@ -165,6 +228,9 @@ fn steps_of(move: Move) -> List<Step> {
     :finish(change) => {
       opening: List<Step> = [:begin(change), :advance, :advance]
       opening + Id.all.map(id => Step.backfill(id)) + [:switch]
+    }
+    :correct(id, source, change, word) => {
+      [:put(id, true, source), :begin(change), :correct(id, word, change is :split)]
     }
   }
 }
@@ -176,6 +242,7 @@ test "the register agrees with the model, and so does a replay of its entries" (
     entry: Entry? = some(register.perform(request_for(step))) catch _ { none }
     expect (entry is not none) == model.follow(step)
     expect rows_of(register) == model.rows
+    expect review_of(register) == model.review()
     expect register.columns.size == model.kinds.size
     expect register.columns.all(column => model.kinds.get(column.name) == column.kind)
 
@@ -209,6 +276,7 @@ test "so does what two stores save, through compactions and restarts" (turns: Tu
       :reopen(is_first) => stores[Int(is_first)] = store.open("db")
     }
 
-    expect rows_of(store.read("db")) == model.rows
+    saved = store.read("db")
+    expect (rows_of(saved), review_of(saved)) == (model.rows, model.review())
   }
 }

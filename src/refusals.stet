@@ -18,6 +18,9 @@ pub type Refusal =
   | already_migrating
   | not_migrating
   | not_reviewable
+  | not_new(name: Text)
+  | left_out(name: Text)
+  | no_correction(id: Text)
   | out_of_order
   | was_rolled_back(number: Size)
   | has_switched(number: Size)
@@ -40,6 +43,9 @@ pub fn Refusal.message(self) -> Text {
     :already_migrating => "a migration is under way, so run it or roll it back first"
     :not_migrating => "no migration is under way"
     :not_reviewable => "only a retype or a split can be reviewed or corrected"
+    :not_new(name) => "{name} isn't one of the new columns"
+    :left_out(name) => "a correction has to give {name} too"
+    :no_correction(id) => "there's no correction of {id}"
     :out_of_order => "the migration isn't at the stage for that"
     :was_rolled_back(number) => "migration {number} was rolled back"
     :has_switched(number) => "migration {number} has switched, so it can't be rolled back"

@@ -34,6 +34,8 @@ pub type Request =
   | backfill(id: Text)
   | switch  // The new columns take over, and there's no going back.
   | roll_back
+  | correct(id: Text, fields: List<Field>)  // Sets the record's new columns by hand.
+  | uncorrect(id: Text)
 
 // Entries hold converted values, so a saved one means the same if the conversion rules change.
 pub type Entry =
@@ -44,6 +46,8 @@ pub type Entry =
   | backfill(id: Text, draft: Draft)
   | switch
   | roll_back
+  | correct(id: Text, cells: Cells)
+  | uncorrect(id: Text)
 
 // No draft is stale: each is the conversion of what its record holds now.
 pub spec fn Register.drafts_are_current(self) -> Bool {
@@ -148,11 +152,16 @@ pub fn Register.needs_backfill(self, id: Str) -> Bool {
   @migration is some(migration) and @records.has(id) and not migration.drafts.has(id)
 }
 
-// Returns none unless the record has been found not to convert.
+pub fn Register.is_corrected(self, id: Str) -> Bool {
+  @migration is some(migration) and migration.corrections.has(id)
+}
+
+// Returns none unless the record has been found not to convert, and hasn't been corrected.
 pub fn Register.stuck_record(self, id: Str) -> StuckRecord? {
   claim if @drafts_are_current() and not @needs_backfill(id) { result?.problem == @problem_of(id) }
 
   migration = try @migration
+  if @is_corrected(id) { return none }
   if migration.drafts.get(id) is some(:stuck(problem)) { StuckRecord { id, problem } } else { none }
 }
 
@@ -283,7 +292,8 @@ spec fn Register.is_fresh(self, entry: Entry) -> Bool {
     :enter(stage) => stage is not :hidden
     :begin(_) => false
     :switch => every id, _ in @records { migration.drafts.get(id) is some(:converted(_)) }
-    :delete(_) | :roll_back => true
+    :correct(id, _) => @records.has(id)
+    :delete(_) | :roll_back | :uncorrect(_) => true
   }
 }
 
@@ -305,7 +315,7 @@ fn Register.decide(self, request: Request) -> Entry {
   match request {
     :put(id, fields) => {
       if id.is_empty() { fail Refusal.blank_id }
-      cells = @edited(id, fields)
+      cells = edited(@columns, @records.get(id), id, fields)
       :put(id, cells, @mirrored_draft(cells))
     }
     :delete(id) => {
@@ -336,6 +346,15 @@ fn Register.decide(self, request: Request) -> Entry {
       if @migration is none { fail Refusal.not_migrating }
       :roll_back
     }
+    :correct(id, fields) => {
+      new_columns = @under_review().plan.new_columns()
+      if not @records.has(id) { fail Refusal.no_record(id) }
+      :correct(id, read_correction(new_columns, id, fields))
+    }
+    :uncorrect(id) => {
+      if not @under_review().corrections.has(id) { fail Refusal.no_correction(id) }
+      :uncorrect(id)
+    }
   }
 }
 
@@ -348,7 +367,7 @@ pub fn Register.under_review(self) -> read Migration {
   migration
 }
 
-// Fails unless every record has been converted.
+// Fails unless backfill is done, and every record has converted or been corrected.
 pub fn Register.check_ready(self) {
   claim @is_backfilled() == (succeeds or fails :held_off(_))
   claim if @drafts_are_current() and succeeds { @is_ready() }
@@ -357,7 +376,7 @@ pub fn Register.check_ready(self) {
   migration = @under_way()
   if migration.stage is not :backfilling { fail Refusal.out_of_order }
   if @records.any((id, _) => @needs_backfill(id)) { fail Refusal.out_of_order }
-  if migration.drafts.any((_, draft) => draft is :stuck(_)) {
+  if migration.drafts.any((id, draft) => draft is :stuck(_) and not migration.corrections.has(id)) {
     fail Refusal.held_off(@stuck_records())
   }
 }
@@ -368,27 +387,40 @@ fn Register.mirrored_draft(self, cells: [Value]) -> Draft? {
   if migration.stage is :hidden { none } else { draft_for(migration.plan, migration.start, cells) }
 }
 
-// Returns the record's cells with these fields set.
-fn Register.edited(self, id: Str, fields: [Field]) -> Cells {
-  claim succeeds == can_set(@columns, fields)
-  claim if succeeds { is_edit(result, @records.get(id), @columns, fields) }
-  claim if succeeds and @is_sound() { fits(result, @columns) }
+// Returns a record's cells with these fields set. The others are as they were, or else blank.
+fn edited(columns: [Column], was: read Cells?, id: Str, fields: [Field]) -> Cells {
+  claim succeeds == can_set(columns, fields)
+  claim if succeeds { is_edit(result, was, columns, fields) }
+  claim if succeeds and (if was is some(cells) { fits(cells, columns) }) { fits(result, columns) }
 
-  var cells = @records.get(id) else List.filled(@columns.size, Value.empty)
+  var cells = was else List.filled(columns.size, Value.empty)
   for index, field in fields {
-    invariant can_set(@columns, fields[..index])
-    invariant is_edit(cells, @records.get(id), @columns, fields[..index])
+    invariant can_set(columns, fields[..index])
+    invariant is_edit(cells, was, columns, fields[..index])
 
-    at = layout.position(@columns, field.name) else fail Refusal.no_column(field.name)
+    at = layout.position(columns, field.name) else fail Refusal.no_column(field.name)
     if fields[..index].any(earlier => earlier.name == field.name) {
       fail Refusal.set_twice(field.name)
     }
 
-    column = @columns[at]
+    column = columns[at]
     cells[at] = column.kind.read(field.text) else fail Refusal.misfit(id, column, field.text)
   }
 
   cells
+}
+
+// The fields have to name each new column once, and no other.
+pub fn read_correction(new_columns: [Column], id: Str, fields: [Field]) -> Cells {
+  for field in fields {
+    if layout.position(new_columns, field.name) is none { fail Refusal.not_new(field.name) }
+  }
+
+  for column in new_columns {
+    if not fields.any(field => field.name == column.name) { fail Refusal.left_out(column.name) }
+  }
+
+  edited(new_columns, none, id, fields)
 }
 
 // The entry has to be one that `perform` returned for a register in this same state.
@@ -402,10 +434,15 @@ fn Register.apply(edit self, take entry: Entry) {
   match take entry {
     :put(id, cells, draft) => {
       if draft is some(mirrored) { @migrating().drafts[id] = mirrored }
+      if @would_change_corrected_source(id, cells) { _ = @migrating().corrections.swap_remove(id) }
       @records[id] = cells
     }
     :delete(id) => {
-      if edit @migration is some(migration) { _ = migration.drafts.swap_remove(id) }
+      if edit @migration is some(migration) {
+        _ = migration.drafts.swap_remove(id)
+        _ = migration.corrections.swap_remove(id)
+      }
+
       _ = @records.swap_remove(id)
     }
     :begin(migration) => @migration = migration
@@ -417,7 +454,15 @@ fn Register.apply(edit self, take entry: Entry) {
       proof switch_keeps_kinds(was, self)
     }
     :roll_back => @end_migration(:rolled_back)
+    :correct(id, cells) => @migrating().corrections[id] = cells
+    :uncorrect(id) => _ = @migrating().corrections.swap_remove(id)
   }
+}
+
+// A correction is only good for the source value that it was made for.
+fn Register.would_change_corrected_source(self, id: Str, cells: [Value]) -> Bool {
+  migration = @migration else return false
+  migration.corrections.has(id) and @records[id][migration.start] != cells[migration.start]
 }
 
 // `apply` in a form that a claim can call. To a proof, the result is none if it would panic.
@@ -496,7 +541,7 @@ inline fn Register.switch(edit self) {
 
   migration = @migration else panic("a switch is only made during a migration")
   for id, edit cells in @records {
-    some(:converted(new)) = migration.drafts.get(id) else panic("a switch waits for every record")
+    new = migration.new_cells(id) else panic("a switch waits for every record")
     cells = migration.spliced(cells, new)
   }
 

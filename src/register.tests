@@ -114,3 +114,25 @@ test "the switch waits for backfill, and then for each stuck record to be fixed 
   expect register.shown("A1") == "|1"
   expect register.perform(:roll_back) fails :not_migrating
 }
+
+fn correct_amount(id: Str, amount: Str) -> Request { :correct(id, [field("amount", amount)]) }
+
+test "a correction outlasts backfill and the same value written again, and the switch uses it" {
+  var register = awards()
+  register.perform_all([set_amount("A1", "1.50"), :begin(to_integer), correct_amount("A1", "1")])
+  register.perform_all([correct_amount("A1", "2"), :advance, :advance, :backfill("A1")])
+  register.perform_all([set_amount("A1", "$1.5"), :put("A1", [field("recipient", "Ann")])])
+  expect register.stuck_records().is_empty()
+  register.perform_all([:switch])
+  expect register.shown("A1") == "Ann|2"
+}
+
+test "a correction that was dropped doesn't come back with the value that it was made for" {
+  var register = awards()
+  register.perform_all([set_amount("A1", "1.50"), :begin(to_integer)])
+  for _ in 0..each(0..=2) { register.perform_all([:advance]) }
+  register.perform_all([correct_amount("A1", "2")])
+  register.perform_all([each(set_amount("A1", ""), Request.delete("A1"), Request.uncorrect("A1"))])
+  register.perform_all([set_amount("A1", "1.50")])
+  expect register.under_review().preview("A1", register.records["A1"]) == :stuck
+}

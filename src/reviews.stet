@@ -6,7 +6,7 @@ import ./plans { Plan }
 import ./register { Register }
 
 // The word in a row's last cell.
-type Result = converts | stuck
+type Result = converts | corrected | stuck
 
 // No column has ":" in its name, so none of these can be the same as another.
 fn header(plan: Plan) -> List<Text> {
@@ -20,6 +20,7 @@ fn header(plan: Plan) -> List<Text> {
 fn result_of(preview: Preview) -> Result {
   match preview {
     :converts(_) => :converts
+    :corrected(_) => :corrected
     :stuck => :stuck
   }
 }
@@ -38,7 +39,7 @@ pub fn review(register: Register, only_stuck: Bool) -> Text {
     writer.write_cell(id)
     writer.write_cell(cells[migration.start].spelling())
     match preview {
-      :converts(new) => for value in new { writer.write_cell(value.spelling()) }
+      :converts(new) | :corrected(new) => for value in new { writer.write_cell(value.spelling()) }
       :stuck => for _ in 0..width { writer.write_cell("") }
     }
 
