@@ -29,9 +29,12 @@ pub type MigrateCommand =
   | retype(column: ColumnArgument)                        // begin changing a column to NAME:TYPE
   | split(source: Typed, columns: Columns, SplitOptions)  // begin splitting SOURCE into NAME:TYPEs
   | review(ReviewOptions)                                 // print each record's new values, as CSV
-  | step(StepOptions)                                     // take one stage or batch
-  | run(RunOptions)                                       // take all the steps that are left
-  | rollback                                              // give the migration up, until the switch
+  // set a record's new values, given each NAME=VALUE
+  | correct(id: Typed, fields: List<Assignment>)
+  | uncorrect(id: Typed)  // drop a record's correction
+  | step(StepOptions)     // take one stage or batch
+  | run(RunOptions)       // take all the steps that are left
+  | rollback              // give the migration up, until the switch
 
 pub data AddOptions {
   fill: Typed = "",  // the value that every record gets

@@ -67,12 +67,22 @@ fn import_csv(folder: Path, file: [u8]) {
   print_line("imported {requests.size.with_noun("record", "records")}")
 }
 
-// An edit that won't convert is saved all the same, and its author hears of it at once.
+// An edit that drops a correction or won't convert is saved all the same, and its author hears of
+// it at once.
 fn edit_records(folder: Path, requests: [Request]) {
-  var opened = store.open(folder)
-  opened.commit(_ => requests)
-  for request in requests {
-    if request is :put(id, _) and opened.register().stuck_record(id) is some(stuck) {
+  var opened = store.open(folder), was_corrected = List<Bool>()
+  opened.commit(register => {
+    was_corrected = requests.map(request => request is :put(id, _) and register.is_corrected(id))
+    requests
+  })
+
+  for at, request in requests {
+    :put(id, _) = request else continue
+    if was_corrected[at] and not opened.register().is_corrected(id) {
+      warn("saved, but the correction of {id} was dropped, since its source value changed")
+    }
+
+    if opened.register().stuck_record(id) is some(stuck) {
       warn("saved, but {reports.stuck_line(stuck)}")
     }
   }
@@ -86,6 +96,10 @@ fn migrate(folder: Path, action: MigrateCommand) {
       begin(folder, :split(source, options.on, into.map(new => new.column)))
     }
     :review(options) => print(reviews.review(store.read(folder), only_stuck: options.stuck))
+    :correct(id, assignments) => {
+      edit_records(folder, [:correct(id, assignments.map(assignment => assignment.field))])
+    }
+    :uncorrect(id) => edit_records(folder, [:uncorrect(id)])
     :step(options) => {
       var opened = store.open(folder)
       var stepper = Runner(opened.register(), options.batch, may_switch: true)

@@ -1,5 +1,5 @@
 // Reviews and corrections, through the real main.
-import server/scenarios { read_file_bytes, run_command }
+import server/scenarios { CommandResult, read_file_bytes, run_command, write_file }
 import ./helpers { awards, create_sample, output, refusal }
 import ./main as tool
 
@@ -46,8 +46,8 @@ test "a review of a retype shows the latest edits, quoted as list would" with sc
   })
 }
 
-test "only a retype or a split that's under way can be reviewed" with scenarios {
-  command = each("migrate review", "migrate review --stuck")
+test "only a retype or a split that's under way can be reviewed or corrected" with scenarios {
+  command = "migrate {each("review", "review --stuck", "correct A1 amount=1", "uncorrect A1")}"
   scenarios.run(tool.main, autostart: false, () => {
     create_sample()
     expect awards(command) == refusal("no migration is under way")
@@ -59,5 +59,138 @@ test "only a retype or a split that's under way can be reviewed" with scenarios 
       _ = output("migrate {ending}")
       expect awards(command) == refusal("no migration is under way")
     }
+  })
+}
+
+// The review's row for this record.
+fn row_of(id: Str) -> Text? {
+  output("migrate review").lines().first_where(line => line.starts_with("{id},"))
+}
+
+fn correct_stuck_names() {
+  expect output("migrate correct A2 last=Baker 'first=Mary Jo'") == ""
+  expect output("migrate correct A3 first= last=UNICEF") == ""
+}
+
+const corrected_listing = """
+  id,first,last,amount
+  A1,Ann,Lee,100.00
+  A2,Mary Jo,Baker,200.00
+  A3,,UNICEF,300.00
+
+  """
+
+test "corrections made at any stage are unseen until the switch, and don't hold it off"
+    with scenarios {
+  with_split(each(0..=last_step), () => {
+    listing = output("list")
+    correct_stuck_names()
+    expect row_of("A2") == "A2,Mary Jo Baker,Mary Jo,Baker,corrected"
+    expect output("migrate review --stuck") == split_header
+    expect output("migrate run --no-switch").ends_with("ready to switch\n")
+    _ = output("compact")
+    expect output("status").ends_with("progress: 3 of 3 records\n")
+    expect output("list") == listing
+    expect awards("put A2 first=Mary") == refusal("there's no column first")
+    expect output("migrate run") == "switched\n"
+    expect output("list") == corrected_listing
+  })
+}
+
+test "any record's correction can be replaced, and then dropped" with scenarios {
+  with_split(each(0..=last_step), () => {
+    (id, before) = (each("A1", "A2"), output("migrate review"))
+    _ = output("migrate correct {id} first=a last=b")
+    _ = output("migrate correct {id} first= last=")
+    expect row_of(id)?.ends_with(",,,corrected") == true
+    expect output("migrate uncorrect {id}") == ""
+    expect output("migrate review") == before
+    expect awards("migrate uncorrect {id}") == refusal("there's no correction of {id}")
+    expect awards("migrate run").stderr.ends_with("held off by 2 records\n")
+  })
+}
+
+test "a correction has to be for a record, and name each new column once and no other"
+    with scenarios {
+  with_split(0, () => {
+    before = saved_files()
+    expect awards("migrate correct A9 first=a last=b") == refusal("there's no record A9")
+    expect awards("migrate correct A2") == refusal("a correction has to give first too")
+    expect awards("migrate correct A2 first=a") == refusal("a correction has to give last too")
+    expect awards("migrate correct A2 first=a last=b first=a") == refusal("first is given twice")
+    for name in ["pi", "amount", "id"] {
+      expect awards("migrate correct A2 first=a last=b {name}=1")
+        == refusal("{name} isn't one of the new columns")
+    }
+
+    expect saved_files() == before
+  })
+}
+
+test "a correction is read by the new type" with scenarios {
+  scenarios.run(tool.main, autostart: false, () => {
+    create_sample()
+    _ = output("migrate retype amount:money")
+    expect awards("migrate correct A2 amount=TBD")
+      == refusal(`amount of A2 has to be an amount such as 1200.50, not "TBD"`)
+    _ = output("migrate correct A2 'amount=$8,000'")
+    expect row_of("A2") == "A2,80,8000.00,corrected"
+  })
+}
+
+fn dropped(id: Str) -> Text {
+  "awards: saved, but the correction of {id} was dropped, since its source value changed\n"
+}
+
+test "only an edit that changes the source value drops a correction, and it names the record"
+    with scenarios {
+  with_split(each(0..=last_step), () => {
+    correct_stuck_names()
+    _ = output("put A2 amount=250")
+    _ = output("put A2 'pi=Mary Jo Baker'")
+    expect run_command("db import -", input: "id,pi\nA2,Mary Jo Baker\nA3,Ida Wells\n")
+      == CommandResult { stdout: "imported 2 records\n", stderr: dropped("A3") }
+    expect row_of("A2") == "A2,Mary Jo Baker,Mary Jo,Baker,corrected"
+    expect row_of("A3") == "A3,Ida Wells,Ida,Wells,converts"
+    expect awards("put A2 'pi=Mary Baker'") == CommandResult { stderr: dropped("A2") }
+    expect awards("put A2 'pi=Mary Jo Baker'").exit_code == 0
+    expect row_of("A2") == "A2,Mary Jo Baker,,,stuck"
+  })
+}
+
+test "an edit that drops a correction and won't convert says both" with scenarios {
+  with_split(last_step, () => {
+    correct_stuck_names()
+    stuck = `awards: saved, but record A3 won't convert: "Oxfam" has 1 part, not 2`
+    expect awards("put A3 pi=Oxfam") == CommandResult { stderr: "{dropped("A3")}{stuck}\n" }
+  })
+}
+
+test "a delete drops its record's correction, and a rollback drops them all" with scenarios {
+  with_split(each(0..=last_step), () => {
+    before = output("migrate review")
+    correct_stuck_names()
+    _ = output("delete A3")
+    expect awards("put A3 pi=UNICEF").exit_code == 0
+    expect row_of("A3") == "A3,UNICEF,,,stuck"
+    _ = output("migrate rollback")
+    _ = output("migrate split pi first:text last:text --on ' '")
+    expect output("migrate review") == before
+  })
+}
+
+// The last version without corrections wrote these, and compacted in the middle of backfill.
+const splitting_log: [u8] = embed "samples/splitting.log"
+const splitting_end: [u8] = embed "samples/splitting.end"
+
+test "a migration that began before there were corrections can be corrected" with scenarios {
+  scenarios.run(tool.main, autostart: false, () => {
+    write_file("db/awards.log", splitting_log)
+    write_file("db/awards.end", splitting_end)
+    expect output("migrate review --stuck")
+      == "{split_header}A2,Mary Jo Baker,,,stuck\nA3,UNICEF,,,stuck\n"
+    correct_stuck_names()
+    expect output("migrate run") == "progress: 3 of 3 records\nswitched\n"
+    expect output("list") == corrected_listing
   })
 }
