@@ -1,40 +1,26 @@
 // Turns a CSV file into requests.
-import csv
-import ./columns { id_name }
 import ./refusals { Refusal }
 import ./register { Field, Request }
+import ./sheets { Sheet }
 
 // Returns a put for each row. The header names the id and the columns to set, in any order.
 pub fn requests(file: [u8]) -> List<Request> {
-  text = file.utf8() else fail Refusal.bad_import("it isn't UTF-8")
-  read_rows(text) catch csv.ParseError(error) { fail Refusal.bad_import("{error}") }
+  read_rows(file) catch error { fail Refusal.bad_import(error.reason) }
 }
 
-fn read_rows(text: Str) -> List<Request> {
+fn read_rows(file: [u8]) -> List<Request> {
   claim if succeeds {
     every request in result { request is :put(_, _) }
   }
 
-  var reader = csv.named_reader(text, ',')
-  id_at = reader.names.find(id_name) else fail Refusal.bad_import("it has no column {id_name}")
-  var puts = List<Request>(), seen = Set<Text>()
-  while reader.next() {
-    id = reader.row[id_at]
-    if id.is_empty() { fail Refusal.bad_import("line {reader.line} has no id") }
-
-    // The later row would silently replace the earlier one.
-    if seen.has(id) {
-      fail Refusal.bad_import("line {reader.line} repeats the id {id}")
-    }
-
-    seen.add(id)
-
+  var sheet = Sheet(file), puts = List<Request>()
+  while sheet.next() {
     var fields = List<Field>()
-    for at, name in reader.names {
-      if at != id_at { fields.push(Field { name, text: reader.row[at] }) }
+    for at, name in sheet.reader.names {
+      if at != sheet.id_at { fields.push(Field { name, text: sheet.reader.row[at] }) }
     }
 
-    puts.push(:put(id, fields))
+    puts.push(:put(sheet.id(), fields))
   }
 
   puts
