@@ -31,10 +31,11 @@ pub type MigrateCommand =
   | review(ReviewOptions)                                 // print each record's new values, as CSV
   // set a record's new values, given each NAME=VALUE
   | correct(id: Typed, fields: List<Assignment>)
-  | uncorrect(id: Typed)  // drop a record's correction
-  | step(StepOptions)     // take one stage or batch
-  | run(RunOptions)       // take all the steps that are left
-  | rollback              // give the migration up, until the switch
+  | uncorrect(id: Typed)        // drop a record's correction
+  | load(file: cli.FileOrDash)  // make the corrections that an edited review asks for
+  | step(StepOptions)           // take one stage or batch
+  | run(RunOptions)             // take all the steps that are left
+  | rollback                    // give the migration up, until the switch
 
 pub data AddOptions {
   fill: Typed = "",  // the value that every record gets

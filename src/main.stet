@@ -13,7 +13,7 @@ import ./plans { Plan }
 import ./refusals { Refusal }
 import ./register { Field, Register, Request }
 import ./reports
-import ./reviews
+import ./reviews { Load }
 import ./runner { Runner, Step }
 import ./store { FolderError, Store }
 
@@ -100,6 +100,7 @@ fn migrate(folder: Path, action: MigrateCommand) {
       edit_records(folder, [:correct(id, assignments.map(assignment => assignment.field))])
     }
     :uncorrect(id) => edit_records(folder, [:uncorrect(id)])
+    :load(file) => load_review(folder, io.reader_or_stdin(file.path()).read_all())
     :step(options) => {
       var opened = store.open(folder)
       var stepper = Runner(opened.register(), options.batch, may_switch: true)
@@ -124,6 +125,20 @@ fn begin(folder: Path, plan: Plan) {
   var opened = store.open(folder)
   opened.commit(_ => [:begin(plan)])
   print_line(reports.stage_line(opened.register()))
+}
+
+// The rows are checked in the same turn as they're saved, so that no edit can come in between.
+fn load_review(folder: Path, file: [u8]) {
+  var opened = store.open(folder), loaded: Load? = none
+  opened.commit(register => {
+    next = reviews.load(register, file)
+    loaded = next
+    next.requests
+  })
+
+  load = loaded else panic("a commit that succeeds has chosen its requests")
+  for id in load.out_of_date { warn(reports.out_of_date_line(id, opened.register())) }
+  print_line(reports.load_line(load))
 }
 
 fn take_step(edit opened: Store, edit stepper: Runner) -> Step {

@@ -12,6 +12,7 @@ pub type Refusal =
   | set_twice(name: Text)
   | misfit(id: Text, Column, text: Text)
   | bad_import(reason: Text)
+  | bad_load(reason: Text)
   | bad_fill(Column, text: Text)
   | same_kind(Column)
   | too_few_parts
@@ -37,6 +38,7 @@ pub fn Refusal.message(self) -> Text {
       "{column.name} of {id} has to be {column.kind.description}, not \"{text}\""
     }
     :bad_import(reason) => "the file can't be imported: {reason}"
+    :bad_load(reason) => "the file can't be loaded: {reason}"
     :bad_fill(column, text) => "the fill has to be {column.kind.description}, not \"{text}\""
     :same_kind(column) => "{column.name} already has the type {column.kind.name}"
     :too_few_parts => "a split needs at least two new columns"

@@ -5,6 +5,7 @@ import unicode
 import ./columns { id_name }
 import ./refusals { Refusal, StuckRecord }
 import ./register { Register }
+import ./reviews { Load }
 import ./runner { Step }
 
 // One record for a person to read, with a line for each column.
@@ -64,6 +65,17 @@ fn progress_line(register: Register) -> Text {
 
 pub fn stuck_line(stuck: StuckRecord) -> Text {
   "record {stuck.id} won't convert: {stuck.problem.message()}"
+}
+
+pub fn out_of_date_line(id: Str, register: Register) -> Text {
+  reason = if register.records.has(id) { "its old cell isn't its value now" } else { "it's gone" }
+  "record {id} was skipped as out of date: {reason}"
+}
+
+pub fn load_line(load: Load) -> Text {
+  corrected = load.requests.size.with_commas()
+  out_of_date = load.out_of_date.size.with_commas()
+  "corrected {corrected}, passed over {load.passed_over.with_commas()}, out of date {out_of_date}"
 }
 
 // Describes a step that has just led to this register.

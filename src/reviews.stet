@@ -1,12 +1,15 @@
-// A review is a CSV file that shows what the switch would give each record.
+// A review is a CSV file that shows what the switch would give each record. People work on it,
+// and load it again to make corrections.
 import csv
 import ./columns { id_name }
 import ./migrations { Preview }
 import ./plans { Plan }
-import ./register { Register }
+import ./refusals { Refusal }
+import ./register { Field, Register, Request, read_correction }
+import ./sheets { BadSheet, Sheet }
 
-// The word in a row's last cell.
-type Result = converts | corrected | stuck
+// The word in a row's last cell. Only people write `set`.
+type Result = converts | corrected | stuck | set
 
 // No column has ":" in its name, so none of these can be the same as another.
 fn header(plan: Plan) -> List<Text> {
@@ -48,4 +51,66 @@ pub fn review(register: Register, only_stuck: Bool) -> Text {
   }
 
   writer.take_text()
+}
+
+// A row that asks for a correction, with the source value that its author saw.
+data Ask { id: Text, source: Text, fields: List<Field> }
+
+// What a file comes to. Each of its rows is in one of the three.
+pub data Load { requests: List<Request>, passed_over: Size, out_of_date: List<Text> }
+
+// The requests are only good for this register, so they have to be performed before it changes.
+pub fn load(register: Register, file: [u8]) -> Load {
+  plan = register.under_review().plan
+  (asks, passed_over) = read_asks(file, plan) catch error { fail Refusal.bad_load(error.reason) }
+  new_columns = plan.new_columns()
+  var requests = List<Request>(), out_of_date = List<Text>()
+  for ask in take asks {
+    if is_up_to_date(ask, register) {
+      requests.push(:correct(ask.id, ask.fields))
+    } else {
+      // The register won't see this row, but a value that doesn't fit still refuses the file.
+      _ = read_correction(new_columns, ask.id, ask.fields)
+      out_of_date.push(ask.id)
+    }
+  }
+
+  Load { requests, passed_over, out_of_date }
+}
+
+fn is_up_to_date(ask: Ask, register: Register) -> Bool {
+  cells = register.records.get(ask.id) else return false
+  cells[register.under_review().start].spelling() == ask.source
+}
+
+fn asks_for_correction(result: Result, new: [Text]) -> Bool {
+  match result {
+    :set => true
+    :stuck => new.any(cell => not cell.is_empty())
+    :converts | :corrected => false
+  }
+}
+
+// Returns the rows that ask for a correction, and the number of other rows.
+fn read_asks(file: [u8], plan: Plan) -> (List<Ask>, Size) {
+  (names, new_columns) = (header(plan), plan.new_columns())
+  var sheet = Sheet(file), asks = List<Ask>(), passed_over: Size = 0
+  if sheet.reader.names != names {
+    fail BadSheet { reason: "its header has to be {names.join(",")}" }
+  }
+
+  while sheet.next() {
+    row = sheet.reader.row
+    (source, new, word) = (row[1], row[2..row.size - 1], row[row.size - 1])
+    result = Result.from_name(word)
+      else fail sheet.bad_row("has the result \"{word}\", not converts, corrected, stuck or set")
+    if asks_for_correction(result, new) {
+      fields = List.filled_by(new.size, at => Field { name: new_columns[at].name, text: new[at] })
+      asks.push(Ask { id: sheet.id(), source, fields })
+    } else {
+      passed_over += 1
+    }
+  }
+
+  (asks, passed_over)
 }

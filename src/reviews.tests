@@ -47,9 +47,10 @@ test "a review of a retype shows the latest edits, quoted as list would" with sc
 }
 
 test "only a retype or a split that's under way can be reviewed or corrected" with scenarios {
-  command = "migrate {each("review", "review --stuck", "correct A1 amount=1", "uncorrect A1")}"
+  command = "migrate {each("review", "review --stuck", "correct A1 amount=1", "uncorrect A1", "load all.csv")}"
   scenarios.run(tool.main, autostart: false, () => {
     create_sample()
+    write_file("all.csv", "id,old:amount,new:amount,result\n")
     expect awards(command) == refusal("no migration is under way")
     _ = output("migrate add due:date")
     expect awards(command) == refusal("only a retype or a split can be reviewed or corrected")
@@ -192,5 +193,190 @@ test "a migration that began before there were corrections can be corrected" wit
     correct_stuck_names()
     expect output("migrate run") == "progress: 3 of 3 records\nswitched\n"
     expect output("list") == corrected_listing
+  })
+}
+
+fn load_text(text: Str) -> CommandResult { run_command("db migrate load -", input: text) }
+
+fn skipped(id: Str, reason: Str) -> Text {
+  "awards: record {id} was skipped as out of date: {reason}\n"
+}
+
+test "a sheet is worked on while a colleague edits" with scenarios {
+  scenarios.run(tool.main, autostart: false, () => {
+    _ = output("init pi:text amount:money")
+    write_file(
+      "awards.csv",
+      """
+        id,pi,amount
+        A1,Ann Lee,100
+        A2,Mary Jo Baker,200
+        A3,UNICEF,300
+        A4,Luis de la Cruz,400
+        A5,Food Bank,500
+        A6,,600
+        A7,"Sam Roy, Jr.",700
+        A8,Oxfam,800
+
+        """,
+    )
+    expect output("import awards.csv") == "imported 8 records\n"
+    expect output("migrate split pi first:text last:text --on ' '")
+      == "stage: hidden (the new columns exist, unseen)\n"
+    sheet = """
+      id,old:pi,new:first,new:last,result
+      A2,Mary Jo Baker,Mary Jo,Baker,stuck
+      A1,Ann Lee,Ann,Lee,converts
+      A3,UNICEF,,UNICEF,stuck
+      A4,Luis de Cruz,Luis,de Cruz,stuck
+      A5,Food Bank,,Food Bank,set
+      A8,Oxfam,,,stuck
+      A9,Bo Roy,Bo,Roy,set
+
+      """
+    expect load_text(sheet) == CommandResult {
+      stdout: "corrected 3, passed over 2, out of date 2\n",
+      stderr: skipped("A4", "its old cell isn't its value now") + skipped("A9", "it's gone"),
+    }
+
+    expect output("migrate correct A7 'last=Roy, Jr.' first=Sam") == ""
+    edits = "id,pi,amount\nA2,Mary Jo Baker,250\nA3,Ida Wells,300\n"
+    expect run_command("db import -", input: edits)
+      == CommandResult { stdout: "imported 2 records\n", stderr: dropped("A3") }
+    expect output("migrate review") == """
+      id,old:pi,new:first,new:last,result
+      A1,Ann Lee,Ann,Lee,converts
+      A2,Mary Jo Baker,Mary Jo,Baker,corrected
+      A3,Ida Wells,Ida,Wells,converts
+      A4,Luis de la Cruz,,,stuck
+      A5,Food Bank,,Food Bank,corrected
+      A6,,,,converts
+      A7,"Sam Roy, Jr.",Sam,"Roy, Jr.",corrected
+      A8,Oxfam,,,stuck
+
+      """
+
+    expect awards("migrate run") == CommandResult {
+      exit_code: 4,
+      stdout: """
+        stage: mirrored (every write keeps the new columns current)
+        stage: backfilling (older records are being converted)
+        progress: 8 of 8 records
+
+        """,
+      stderr: """
+        awards: record A4 won't convert: "Luis de la Cruz" has 4 parts, not 2
+        awards: record A8 won't convert: "Oxfam" has 1 part, not 2
+        awards: the switch is held off by 2 records
+
+        """,
+    }
+  })
+}
+
+test "loading an untouched review changes nothing" with scenarios {
+  with_split(each(0..=last_step), () => {
+    _ = output("migrate correct A2 first=a last=b")
+    write_file("all.csv", output("migrate review"))
+    _ = output("migrate uncorrect A2")
+    _ = output("delete A1")
+    before = saved_files()
+    expect output("migrate load all.csv") == "corrected 0, passed over 3, out of date 0\n"
+    expect saved_files() == before
+  })
+}
+
+test "a set row replaces a correction, even with blanks, in a file as a spreadsheet saves it"
+    with scenarios {
+  with_split(each(0..=last_step), () => {
+    correct_stuck_names()
+    rows = "A3,UNICEF,,,set\nA2,Mary Jo Baker,x,y,corrected\nA1,Ann Lee,x,y,converts\n"
+    expect load_text("\u{feff}{split_header}{rows}".replace("\n", "\r\n"))
+      == CommandResult { stdout: "corrected 1, passed over 2, out of date 0\n" }
+    _ = output("migrate run")
+    expect output("list") == corrected_listing.replace("UNICEF", "")
+  })
+}
+
+test "any source value survives the trip through a review" (source: Text) with scenarios {
+  with_split(0, () => {
+    cell = "\"{source.replace("\"", "\"\"")}\""
+    expect run_command("db import -", input: "id,pi\nA3,{cell}\n").exit_code == 0
+    review = output("migrate review")
+    expect load_text("{review.trim_suffix("stuck\n").trim_suffix("converts\n")}set\n")
+      == CommandResult { stdout: "corrected 1, passed over 2, out of date 0\n" }
+  })
+}
+
+// Sets up a retype of two amounts to whole numbers, of which A1's is stuck.
+fn with_retype(scene: fn()) {
+  scenarios.run(tool.main, autostart: false, () => {
+    _ = output("init amount:money")
+    _ = output("put A1 amount=1.5")
+    _ = output("put A2 amount=2")
+    _ = output("migrate retype amount:integer")
+    scene()
+  })
+}
+
+const retype_header = "id,old:amount,new:amount,result\n"
+
+test "an old cell has to be exactly what list would print" with scenarios {
+  with_retype(() => {
+    expect load_text("{retype_header}A1,{each("1.5", "$1.50", "1.50 ", "")},2,stuck\n")
+      == CommandResult {
+        stdout: "corrected 0, passed over 0, out of date 1\n",
+        stderr: skipped("A1", "its old cell isn't its value now"),
+      }
+
+    expect row_of("A1") == "A1,1.50,,stuck"
+  })
+}
+
+test "a file with one bad row is refused whole, even if the row is out of date" with scenarios {
+  with_retype(() => {
+    (before, good) = (saved_files(), "{retype_header}A1,1.50,2,stuck\nA8,1,1,set\n")
+    expect load_text("{good}A1,1.50,,stuck\n")
+      == refusal("the file can't be loaded: line 4 repeats the id A1")
+    expect load_text("{good},,,stuck\n") == refusal("the file can't be loaded: line 4 has no id")
+    for word in ["Set", " set", ""] {
+      fault = "has the result \"{word}\", not converts, corrected, stuck or set"
+      expect load_text("{good}A2,2.00,2,{word}\n")
+        == refusal("the file can't be loaded: line 4 {fault}")
+    }
+
+    for row in ["A2,2.00,2", "A2,2.00,2,converts,"] {
+      fault = "a row has a different number of cells than the header"
+      expect load_text("{good}{row}\n") == refusal("the file can't be loaded: {fault}, on line 4")
+    }
+
+    expect load_text("{good}\"A2,2.00,2,converts\n")
+      == refusal("the file can't be loaded: a quote isn't closed, on line 4")
+    for (id, source) in [("A2", "2.00"), ("A2", "3.00"), ("A9", "2.00")] {
+      expect load_text("{good}{id},{source},two,set\n")
+        == refusal("amount of {id} has to be a whole number such as 1200, not \"two\"")
+    }
+
+    expect saved_files() == before
+
+    // A row that's passed over may hold anything.
+    expect load_text("{good}A2,?,two,converts\n").stdout
+      == "corrected 1, passed over 1, out of date 1\n"
+  })
+}
+
+test "a file whose header isn't this review's is refused" with scenarios {
+  with_split(0, () => {
+    for header in [
+      retype_header,
+      "id,old:pi,new:last,new:first,result\n",
+      "id,old:pi,new:first,result\n",
+      "id,old:pi,new:first,new:last,result,note\n",
+    ] {
+      expect load_text(header)
+        == refusal("the file can't be loaded: its header has to be {split_header.trim()}")
+    }
+
+    expect load_text("") == refusal("the file can't be loaded: it has no column id")
   })
 }
