@@ -100,3 +100,52 @@ test "two runners, a writer and a compaction can share a migration" with scenari
     expect output("list") == "id,recipient,amount\nA1,\"Lee, Ann\",7.00\nA2,\"Roy, Bo\",80.00\n"
   })
 }
+
+const review_reads: List<Text> = ["db list", "db migrate review"]
+
+// As `with_migration`, with A1 corrected, and a file that would correct both records.
+fn with_correction(steps: Int, scene: fn()) {
+  with_migration(steps, () => {
+    _ = output("migrate correct A1 amount=5")
+    write_file("set.csv", "id,old:amount,new:amount,result\nA1,\"$1,200.5\",6,set\nA2,80,8,set\n")
+    scene()
+  })
+}
+
+table CorrectedChange | steps_before: Int | arguments: Str {
+  correct             | 0                 | "migrate correct A1 amount=9"
+  uncorrect           | 3                 | "migrate uncorrect A1"
+  load                | 4                 | "migrate load set.csv"
+  put                 | 0                 | "put A1 amount=7"
+  backfill            | 2                 | "migrate step"
+  switch              | 4                 | "migrate step"
+  compact             | 3                 | "compact"
+}
+
+test "whatever fails, corrections are made, kept or dropped whole" with scenarios {
+  change = each(CorrectedChange.all)
+  with_correction(change.steps_before, () => {
+    check_all_or_nothing("db {change.arguments}", reads: review_reads, ignored_files: salted_files)
+  })
+}
+
+test "a load, an edit or a review acts as if it came before or after another change"
+    with scenarios {
+  first = each("migrate load set.csv", "put A1 amount=7", "migrate review")
+  second = each(CorrectedChange.all)
+  with_correction(second.steps_before, () => {
+    check_concurrent("db {first}", "db {second.arguments}", reads: review_reads)
+  })
+}
+
+test "a load that races an edit, backfill and a compaction only corrects the value that it saw"
+    with scenarios {
+  with_correction(0, () => {
+    commands = ["migrate load set.csv", "put A1 amount=7", "migrate run --no-switch", "compact"]
+    outcomes = simulate(only: [], () => tasks.map(commands, command => awards(command)))
+    expect outcomes.all(outcome => outcome.exit_code == 0)
+    power_loss()
+    _ = output("migrate run")
+    expect (amount_of("A1"), amount_of("A2")) == ("7.00", "8.00")
+  })
+}

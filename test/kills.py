@@ -67,6 +67,25 @@ def check(possible, cents):
         assert row["amount"] in {f"{amount}{cents}" for amount in possible[row["id"]]}, row
 
 
+def correct_under_fire():
+    """Kills corrections, backfill and compactions, and then compares a review with the switch."""
+    run("migrate", "retype", "amount:text")
+    rows = csv.DictReader(io.StringIO(run("list")))
+    possible = {row["id"]: {row["amount"]} for row in rows}
+    for attempt in range(30):
+        record, text = f"A{random.randrange(10)}", f"by hand {attempt}"
+        patience = random.choice([random.uniform(0, 0.01), 60])
+        if run_or_kill(patience, "migrate", "correct", record, f"amount={text}"):
+            possible[record].clear()
+        possible[record].add(text)
+        run_or_kill(random.uniform(0, 0.03), "migrate", "run", "--batch=40", "--no-switch")
+        run_or_kill(random.uniform(0, 0.01), "compact")
+    review = list(csv.DictReader(io.StringIO(run("migrate", "review"))))
+    run("migrate", "run")
+    check(possible, "")
+    check({row["id"]: {row["new:amount"]} for row in review}, "")
+
+
 def main():
     possible = {f"A{number}": {number} for number in range(RECORDS)}
     run("init", "amount:text")
@@ -74,6 +93,7 @@ def main():
     for kind, ending, cents in [("money", "rollback", ""), ("money", "run", ".00"), ("integer", "run", "")]:
         migrate_under_fire(possible, kind, ending)
         check(possible, cents)
+    correct_under_fire()
 
 
 main()

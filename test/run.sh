@@ -33,8 +33,10 @@ expect_exit 2 "$PROGRAM" db put "$(printf '\353')"
 # Output that's lost is reported like any other file that can't be used.
 to_full_disk() { "$PROGRAM" "$@" > /dev/full; }
 printf 'id\nA2\n' > rows.csv
-for command in list status 'get A1' 'import rows.csv' 'migrate add due:date' 'migrate step' \
-  'migrate run' 'migrate rollback'; do
+echo id,old:amount,new:amount,result > review.csv
+for command in list status 'get A1' 'import rows.csv' 'migrate retype amount:text' \
+  'migrate review' 'migrate load review.csv' 'migrate rollback' 'migrate add due:date' \
+  'migrate step' 'migrate run' 'migrate rollback'; do
   expect_exit 3 to_full_disk db $command
   expect_text err 'the disk is full'
 done
