@@ -67,13 +67,20 @@ pub spec fn draft_fits(draft: Draft, plan: Plan) -> Bool {
   if draft is :converted(cells) { fits(cells, plan.new_columns()) }
 }
 
+pub spec fn correction_fits(new: [Value], plan: Plan) -> Bool {
+  plan is not :add(_, _) and fits(new, plan.new_columns())
+}
+
 // What's true of a new register, and stays true through every change.
 pub spec fn Register.is_sound(self) -> Bool {
   @drafts_are_current()
     and (every _, cells in @records { fits(cells, @columns) })
     and if @migration is some(migration) {
       migration.suits(@columns)
-        and every _, draft in migration.drafts { draft_fits(draft, migration.plan) }
+        and (every _, draft in migration.drafts { draft_fits(draft, migration.plan) })
+        and every id, new in migration.corrections {
+          @records.has(id) and correction_fits(new, migration.plan)
+        }
     }
 }
 
@@ -109,9 +116,13 @@ pub spec fn Register.is_backfilled(self) -> Bool {
     and every id, _ in @records { migration.drafts.has(id) }
 }
 
-// Why this record won't convert, going by what it holds now and not by its draft.
+pub spec fn Register.correction_of(self, id: Str) -> Cells? { (try @migration).corrections.get(id) }
+
+// Why this record won't convert, going by what it holds now and not by its draft. One that has been
+// corrected has no problem.
 pub spec fn Register.problem_of(self, id: Str) -> Problem? {
   migration = try @migration
+  if migration.corrections.has(id) { return none }
   cells = try @records.get(id)
   if draft_for(migration.plan, migration.start, cells) is :stuck(problem) { problem } else { none }
 }
@@ -190,7 +201,12 @@ pub fn Register.perform(edit self, request: Request) -> Entry {
 
   // Short of the switch, nothing that a migration does can be seen in the records.
   claim if request is not :switch { @columns == old @columns }
-  claim if request is :begin(_) | :advance | :backfill(_) | :roll_back {
+  claim if request is :begin(_)
+      | :advance
+      | :backfill(_)
+      | :roll_back
+      | :correct(_, _)
+      | :uncorrect(_) {
     identical(@records, old @records)
   }
 
@@ -220,12 +236,13 @@ pub fn Register.perform(edit self, request: Request) -> Entry {
     succeeds == (old @records).has(id) and not @needs_backfill(id)
   }
 
-  // Edits and backfill never set a migration back.
-  claim if request is :put(_, _) | :delete(_) | :backfill(_) {
+  // Edits, corrections and backfill never set a migration back.
+  claim if request is :put(_, _) | :delete(_) | :backfill(_) | :correct(_, _) | :uncorrect(_) {
     @migration?.stage == old @migration?.stage
   }
 
-  claim if request is :put(_, _) | :delete(_) | :backfill(_) and @migration?.stage != :hidden {
+  claim if request is :put(_, _) | :delete(_) | :backfill(_) | :correct(_, _) | :uncorrect(_)
+      and @migration?.stage != :hidden {
     every id: Text {
       if @needs_backfill(id) { (old self).needs_backfill(id) }
     }
@@ -238,12 +255,14 @@ pub fn Register.perform(edit self, request: Request) -> Entry {
 
   claim if request is :switch and succeeds { @migration is none }
 
-  // Once every record has converted, nothing else holds off the switch.
+  // Once every record has converted or been corrected, nothing else holds off the switch.
   claim if request is :switch
       and old @migration is some(migration)
       and migration.stage is :backfilling {
-    if (old self).drafts_are_current()
-        and every id, _ in old @records { migration.drafts.get(id) is some(:converted(_)) } {
+    if (old self).drafts_are_current() and every id, _ in old @records {
+      migration.drafts.get(id) is some(draft)
+        and (draft is :converted(_) or migration.corrections.has(id))
+    } {
       succeeds
     }
   }
@@ -257,14 +276,19 @@ pub fn Register.perform(edit self, request: Request) -> Entry {
       and migration.is_splice(@columns, old @columns, migration.plan.new_columns())
   }
 
-  // The switch keeps every record, with the conversion of its latest value in the new columns.
+  // The switch keeps every record, with its correction in the new columns, or else the conversion
+  // of its latest value.
   claim if request is :switch and succeeds and (old self).drafts_are_current() {
     old @migration is some(migration)
       and @records.size == old @records.size
       and every id, cells in old @records {
-        draft_for(migration.plan, migration.start, cells) is :converted(new)
-          and @records.get(id) is some(now)
-          and migration.is_splice(now, cells, new)
+        @records.get(id) is some(now)
+          and if migration.corrections.get(id) is some(new) {
+            migration.is_splice(now, cells, new)
+          } else {
+            draft_for(migration.plan, migration.start, cells) is :converted(new)
+              and migration.is_splice(now, cells, new)
+          }
       }
   }
 
@@ -277,7 +301,7 @@ pub fn Register.perform(edit self, request: Request) -> Entry {
 spec fn Register.is_fresh(self, entry: Entry) -> Bool {
   migration = @migration
     else return entry is :put(_, _, none) | :delete(_)
-      or (entry is :begin(new) and new.drafts.is_empty())
+      or (entry is :begin(new) and new.drafts.is_empty() and new.corrections.is_empty())
 
   match entry {
     :put(_, _, none) => migration.stage is :hidden
@@ -291,7 +315,7 @@ spec fn Register.is_fresh(self, entry: Entry) -> Bool {
     }
     :enter(stage) => stage is not :hidden
     :begin(_) => false
-    :switch => every id, _ in @records { migration.drafts.get(id) is some(:converted(_)) }
+    :switch => every id, _ in @records { migration.new_cells(id) is not none }
     :correct(id, _) => @records.has(id)
     :delete(_) | :roll_back | :uncorrect(_) => true
   }
@@ -302,6 +326,9 @@ spec fn Register.can_apply(self, entry: Entry) -> Bool {
   @is_fresh(entry)
     and (if entry is :put(_, cells, _) { fits(cells, @columns) })
     and (if entry is :begin(migration) { migration.suits(@columns) })
+    and (if entry is :correct(_, new) and @migration is some(migration) {
+      correction_fits(new, migration.plan)
+    })
     and if entry is :put(_, _, some(draft)) | :backfill(_, draft)
         and @migration is some(migration) {
           draft_fits(draft, migration.plan)
@@ -412,6 +439,8 @@ fn edited(columns: [Column], was: read Cells?, id: Str, fields: [Field]) -> Cell
 
 // The fields have to name each new column once, and no other.
 pub fn read_correction(new_columns: [Column], id: Str, fields: [Field]) -> Cells {
+  claim if succeeds { fits(result, new_columns) }
+
   for field in fields {
     if layout.position(new_columns, field.name) is none { fail Refusal.not_new(field.name) }
   }
@@ -534,7 +563,7 @@ inline fn Register.switch(edit self) {
   claim old @migration is some(migration)
     and migration.is_splice(@columns, old @columns, migration.plan.new_columns())
   claim old @migration is some(migration) and every id, cells in old @records {
-    migration.drafts.get(id) is some(:converted(new))
+    migration.new_cells(id) is some(new)
       and @records.get(id) is some(now)
       and migration.is_splice(now, cells, new)
   }

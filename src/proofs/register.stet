@@ -17,7 +17,7 @@ proof fn switch_keeps_kinds(was: Register, now: Register) {
   require was.migration is some(migration)
     and migration.is_splice(now.columns, was.columns, migration.plan.new_columns())
     and every id, cells in was.records {
-      migration.drafts.get(id) is some(:converted(new))
+      migration.new_cells(id) is some(new)
         and now.records.get(id) is some(spliced)
         and migration.is_splice(spliced, cells, new)
     }
@@ -35,8 +35,17 @@ pub proof fn equal_registers_stay_equal(a: Register, b: Register, x: Entry, y: E
   if a.applied(x) is some(after_a) and b.applied(y) is some(after_b) {
     prove every id: Text { a.records.get(id) == b.records.get(id) }
     prove every id: Text { a.migration?.drafts.get(id) == b.migration?.drafts.get(id) }
+    prove every id: Text { a.correction_of(id) == b.correction_of(id) }
     if x is :switch {
       prove y is :switch
+
+      // This step only makes the proof quicker.
+      prove every id: Text {
+        if a.migration is some(first) and b.migration is some(second) {
+          first.new_cells(id) == second.new_cells(id)
+        }
+      }
+
       prove every id: Text { after_a.records.has(id) == after_b.records.has(id) }
       prove every id: Text { after_a.records.get(id) == after_b.records.get(id) }
       prove after_a.records == after_b.records
@@ -49,6 +58,12 @@ pub proof fn equal_registers_stay_equal(a: Register, b: Register, x: Entry, y: E
         prove every id: Text { first.drafts.get(id) == second.drafts.get(id) } by { cases x }
         prove first.drafts.size == second.drafts.size by { cases x }
         prove first.drafts == second.drafts
+        prove every id: Text { first.corrections.get(id) == second.corrections.get(id) } by {
+          cases x
+        }
+
+        prove first.corrections.size == second.corrections.size by { cases x }
+        prove first.corrections == second.corrections
         prove first == second
       }
     }

@@ -85,7 +85,12 @@ pub fn run_to_the_end(
       for request in edits[made] {
         invariant register.is_sound() and runner.is_in_step(register)
 
-        if request is :put(_, _) | :delete(_) | :advance | :backfill(_) {
+        if request is :put(_, _)
+            | :delete(_)
+            | :advance
+            | :backfill(_)
+            | :correct(_, _)
+            | :uncorrect(_) {
           _ = register.perform(request) catch _ {}
         }
       }
