@@ -94,6 +94,13 @@ pub spec fn can_set(columns: [Column], fields: [Field]) -> Bool {
   }
 }
 
+// The fields set every one of the columns.
+pub spec fn can_set_all(columns: [Column], fields: [Field]) -> Bool {
+  can_set(columns, fields) and every column in columns {
+    any field in fields { field.name == column.name }
+  }
+}
+
 // `now` holds what each field stands for. Its other cells are as they were, or blank if it's new.
 pub spec fn is_edit(now: [Value], was: Cells?, columns: [Column], fields: [Field]) -> Bool {
   now.size == (was?.size else columns.size)
@@ -117,6 +124,11 @@ pub spec fn Register.is_backfilled(self) -> Bool {
 }
 
 pub spec fn Register.correction_of(self, id: Str) -> Cells? { (try @migration).corrections.get(id) }
+
+// What the record holds now in the column that's being replaced.
+pub spec fn Register.source_of(self, id: Str) -> Value? {
+  (try @records.get(id)).get((try @migration).start)
+}
 
 // Why this record won't convert, going by what it holds now and not by its draft. One that has been
 // corrected has no problem.
@@ -292,6 +304,54 @@ pub fn Register.perform(edit self, request: Request) -> Entry {
       }
   }
 
+  // The switch gives each record what a review showed just before it, and none was shown as stuck.
+  claim if request is :switch and succeeds {
+    old @migration is some(migration) and every id, cells in old @records {
+      migration.preview(id, cells) is :converts(new) | :corrected(new)
+        and @records.get(id) is some(now)
+        and migration.is_splice(now, cells, new)
+    }
+  }
+
+  // At every stage, any record can be corrected, and it gets the values that were given.
+  claim if request is :correct(id, fields) {
+    succeeds
+      == (@migration is some(migration)
+        and @records.has(id)
+        and migration.plan is not :add(_, _)
+        and can_set_all(migration.plan.new_columns(), fields))
+  }
+
+  claim if request is :correct(id, fields) and succeeds {
+    @migration is some(migration)
+      and @correction_of(id) is some(new)
+      and is_edit(new, none, migration.plan.new_columns(), fields)
+  }
+
+  claim if request is :uncorrect(id) and (old self).is_sound() {
+    succeeds == ((old self).correction_of(id) is not none) and @correction_of(id) is none
+  }
+
+  // No correction is ever left on a record whose source value has just changed.
+  claim every id: Text {
+    if @correction_of(id) is not none { @source_of(id) == (old self).source_of(id) }
+  }
+
+  // These are the only ways for a correction to come, change or go.
+  claim if succeeds {
+    every id: Text {
+      is_kept = @correction_of(id) == (old self).correction_of(id)
+      match request {
+        :correct(named, _) | :uncorrect(named) => is_kept or named == id
+        :delete(named) => if named == id { @correction_of(id) is none } else { is_kept }
+        :put(_, _) =>
+          is_kept or (@correction_of(id) is none and @source_of(id) != (old self).source_of(id))
+        :switch | :roll_back | :begin(_) => @correction_of(id) is none
+        :advance | :backfill(_) => is_kept
+      }
+    }
+  }
+
   entry = @decide(request)
   @apply(entry)
   entry
@@ -439,7 +499,10 @@ fn edited(columns: [Column], was: read Cells?, id: Str, fields: [Field]) -> Cell
 
 // The fields have to name each new column once, and no other.
 pub fn read_correction(new_columns: [Column], id: Str, fields: [Field]) -> Cells {
-  claim if succeeds { fits(result, new_columns) }
+  claim succeeds == can_set_all(new_columns, fields)
+  claim if succeeds {
+    fits(result, new_columns) and is_edit(result, none, new_columns, fields)
+  }
 
   for field in fields {
     if layout.position(new_columns, field.name) is none { fail Refusal.not_new(field.name) }

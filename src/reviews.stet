@@ -63,7 +63,36 @@ pub data Load { requests: List<Request>, passed_over: Size, out_of_date: List<Te
 pub fn load(register: Register, file: [u8]) -> Load {
   plan = register.under_review().plan
   (asks, passed_over) = read_asks(file, plan) catch error { fail Refusal.bad_load(error.reason) }
-  new_columns = plan.new_columns()
+  sort_out(asks, passed_over, register)
+}
+
+// The row's record exists, and its source value is spelled just as the row's author saw it.
+spec fn Ask.suits(self, register: Register) -> Bool {
+  register.source_of(@id) is some(value) and value.spelling() == @source
+}
+
+fn sort_out(take asks: List<Ask>, passed_over: Size, register: Register) -> Load {
+  // Nothing is corrected but by a row that was written for the value that its record holds now.
+  claim if succeeds {
+    every request in result.requests {
+      any ask in old asks {
+        ask.suits(register) and request == :correct(ask.id, ask.fields)
+      }
+    }
+  }
+
+  // No row is lost. Each one is either requested or named.
+  claim if succeeds {
+    result.requests.size + result.out_of_date.size == (old asks).size and every ask in old asks {
+      if ask.suits(register) {
+        result.requests.has(:correct(ask.id, ask.fields))
+      } else {
+        result.out_of_date.has(ask.id)
+      }
+    }
+  }
+
+  new_columns = register.under_review().plan.new_columns()
   var requests = List<Request>(), out_of_date = List<Text>()
   for ask in take asks {
     if is_up_to_date(ask, register) {

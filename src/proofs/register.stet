@@ -10,6 +10,21 @@ pub fn perform_never_panics(edit register: Register, request: Request) {
   _ = register.perform(request)
 }
 
+// However far backfill has got, a review shows a record's correction, or else what becomes of the
+// value that it holds now.
+pub proof fn previews_are_current(register: Register, id: Str) {
+  require register.drafts_are_current()
+
+  claim if register.migration is some(migration) and register.records.get(id) is some(cells) {
+    draft = draft_for(migration.plan, migration.start, cells)
+    match migration.preview(id, cells) {
+      :corrected(new) => register.correction_of(id) == new
+      :converts(new) => register.correction_of(id) is none and draft == :converted(new)
+      :stuck => register.problem_of(id) is not none
+    }
+  }
+}
+
 // It requires what `Register.switch` claims.
 proof fn switch_keeps_kinds(was: Register, now: Register) {
   require now.migration is none and now.records.size == was.records.size
