@@ -40,6 +40,7 @@ Each has an answer for now, which the owner may want to change.
 - A review is quoted and ordered as `list` is, so it doesn't guard against formulas either.
 - Any record may be corrected. A correction names each new column once and no other, its values are
   read as `put` reads them, and it replaces an earlier one. `uncorrect` is refused if there's none.
+- `migrate correct` is for the source value that the record has at that moment, whatever a review showed.
 - A corrected record doesn't hold off the switch, and no command says that it won't convert.
 - A `put` or `import` that changes the source value drops the correction for good, and names the record.
   The same value in another spelling, such as `$5` for the amount `5.00`, is no change.

@@ -49,7 +49,7 @@ it stands, so that's also how to resume. `migrate step` takes one stage or batch
 | switched | have taken over | the new layout | refused |
 
 Nothing is rounded, trimmed or guessed. A value that doesn't convert holds off the switch until its
-record is edited or deleted, and `status` lists those records. Any column may be blank, and stays so.
+record is edited, corrected or deleted, and `status` lists those records. Any column may be blank, and stays so.
 
 | To | Converts | Doesn't |
 |-|-|-|
@@ -59,13 +59,42 @@ record is edited or deleted, and `status` lists those records. Any column may be
 | `date` | `2027-03-04` | `03/04/2027`, `2027-02-29` |
 | a split | exactly one part for each new column, each of its column's type | more parts, or fewer |
 
+## Reviewing and correcting
+At any stage of a retype or a split, you can see what the switch would do, and supply your own values.
+
+```sh
+awards db migrate split pi first:text last:text --on ' '
+awards db migrate review > review.csv      # or --stuck, for just the stuck rows
+```
+```csv
+id,old:pi,new:first,new:last,result
+A1,Ann Lee,Ann,Lee,converts
+A2,Mary Jo Baker,,,stuck
+A3,Food Bank,Food,Bank,converts
+```
+
+Fill in the new cells of the `stuck` rows. To change any other row, **also change its result to `set`**,
+or it's passed over. Rows may be left out or reordered. Leave the header and the old cells exactly as
+they are, so have a spreadsheet open every column as text.
+
+```sh
+awards db migrate load review.csv          # corrected 2, passed over 1, out of date 0
+awards db migrate correct A2 'first=Mary Jo' last=Baker    # or one record at a time
+awards db migrate uncorrect A3
+```
+
+A correction is for the source value that its record has when it's made. `load` skips and names a row
+whose record has since gone or has another source value, and an edit that changes that value later drops
+the correction and says so. NOTES.md has the rules in full.
+
 ## Files
 The folder holds `awards.log`, which is a snapshot followed by checksummed transactions, and
 `awards.end`, a checksummed note of which log that is and how much of it has been acknowledged.
 src/frames.stet and src/store.stet describe them. The log grows until `compact` is run.
 
 Each command reads the whole log into memory. A read or an edit takes about 0.03 s with 100,000
-records, and 0.3 s and 450 MB with a million.
+records, and 0.5 s and 460 MB with a million. A review of a million records takes about 1 s, and loading
+a million corrections 2.5 s and 1.2 GB. Other commands wait while a load is checked and saved.
 
 ## What's proved, and what's tested
 `stet prove --list-claims` lists the claims. They're about calls that return, unless one says more.
@@ -83,23 +112,36 @@ records, and 0.3 s and 450 MB with a million.
   and that `$1,200.5` and `1200` are accepted. Which dates are accepted is only tested too.
 
 **Requests, in memory** (src/register.stet). A register is *sound* if every record fits its columns, and
-its new columns, once filled, hold the conversion of its latest edit and never a stale one.
+its new columns, once filled, hold the conversion of its latest edit and never a stale one. Corrections
+are kept beside those, and each belongs to a record and fits the new columns.
 - A new register is sound, every request keeps it so, and none makes a sound one panic.
 - At every stage, a put is accepted exactly if it has an id and its fields suit the visible columns,
   and a delete if the record exists. A put sets the fields that it names and no others, and a delete
   removes the record. Neither changes another record, and a refused request changes nothing.
-- Beginning, advancing, backfilling and rolling back change no record and no visible column.
-- After backfill, either the switch happens or it names exactly the records that won't convert, each
-  with its problem. It keeps every record, converts the value in the column that was named, and leaves
-  the other columns as they were.
+- Beginning, advancing, backfilling, correcting and rolling back change no record and no visible column.
+- After backfill, either the switch happens or it names exactly the records that won't convert and
+  aren't corrected, each with its problem. It keeps every record, gives it its correction or else converts
+  the value in the column that was named, and leaves the other columns as they were.
 - Rollback is accepted exactly while a migration is under way, and the switch ends that.
 - No register is made, and no plan begins, that would give two columns one name. Which other plans
   may begin is only tested.
 
+**Reviews and corrections, in memory** (src/register.stet, src/proofs/register.stet, src/reviews.stet)
+- The switch gives every record the values that a review works out for it just before. At every stage
+  those are its correction, or else the conversion of what it holds now. Printing them is only tested.
+- A correction is accepted exactly during a retype or a split, if its record exists and it gives each new
+  column one value that fits, and names no other. It then holds what those values mean.
+- No request leaves a correction on a record whose source value it changed.
+- A correction stays as it is until it's replaced or uncorrected, its source value changes, its record is
+  deleted or its migration ends. Only `correct` makes one, and a new migration has none.
+- Of a load's asking rows, one becomes a correction only if its old cell is its record's source value,
+  and each of the rest is listed as out of date. Reading the file, which rows ask, which files are
+  refused, and that no edit comes between checking the rows and saving them, are only tested.
+
 **Runs** (src/runner.stet, src/proofs/runner.stet)
 - From any stage, a new runner comes to an end: at the switch, ready for it with `--no-switch`, or
-  naming the stuck records. That holds whatever is put or deleted between its steps, if those edits
-  stop some time. It's proved of a loop in memory, and the command's own loop is only tested.
+  naming the stuck records. That holds whatever is put, deleted or corrected between its steps, if
+  those edits stop some time. It's proved of a loop in memory, and the command's own loop is only tested.
 - A runner does nothing more once its migration has been switched or rolled back.
 - No command asks for a switch but `migrate step`, and `migrate run` without `--no-switch`.
 
@@ -125,8 +167,11 @@ been compacted since the copy was made.
 - That acknowledged edits last, and that a migration resumes or rolls back, under simulated kills,
   power cuts, disk faults and races (src/faults.tests), under runs of disk errors (src/store.tests),
   and under real kills (test/kills.py).
+- That acknowledged corrections last through compaction, kills and power cuts, and that a load is saved
+  whole or not at all (src/faults.tests, test/kills.py).
 - That a changed, zeroed, shortened, older or missing log is reported, and a changed `awards.end`.
-- That a migration gives the same records as converting them all at once, against a plain model, in
-  memory and through two stores that compact and restart (src/model.tests).
+- That a migration gives the same records and reviews as converting them all at once, against a plain
+  model, in memory and through two stores that compact and restart (src/model.tests).
 - That folders from earlier versions can still be read (src/samples).
-- The command line, what's printed, CSV, and a million records through every command (test/large.sh).
+- The command line, what's printed, CSV, and a million records through every command (test/large.sh,
+  test/large_review.sh).
