@@ -1,12 +1,7 @@
 # Notes
 
 ## Open questions
-Each has an answer for now, which the owner may want to change.
-- **Should `migrate load` refuse a review from an earlier migration?** Only if its header differs,
-  since nothing else in the file says where it came from. So work on a review outlasts a rollback, and
-  its rows are checked against the records and types as they are now.
-- **Should `migrate load` skip a record that a colleague has corrected since the review?** It doesn't.
-  Only a changed source value puts a row out of date, so the row replaces that correction.
+There are none.
 
 ## Rules that must always hold
 1. An edit that was acknowledged is never lost, whenever the process is killed or the power fails.
@@ -20,12 +15,16 @@ Each has an answer for now, which the owner may want to change.
 7. The switch gives every record exactly the values that a review just before it shows.
 8. A correction is never applied to a source value other than the one it was made for.
 9. An acknowledged correction survives backfill, compaction and kills, until it's replaced or dropped.
+10. A slash date is never guessed at. Without an order, or if it isn't a real day in that order, it
+    doesn't convert.
+11. A migration that's given no order behaves exactly as it would if there were no `migrate dates`.
 
 ## Other rules
 ### Settled by the owner
 - Rollback is refused from the switch on, since a later edit may hold what the old layout has no place for.
 - An edit that won't convert is accepted during a migration. Its record is named, and holds off the switch.
-- Amounts are dollars and cents, as in $1,200.50. Dates are only read as 2027-03-04.
+- Amounts are dollars and cents, as in $1,200.50. Dates are only read as 2027-03-04. The one exception
+  is a migration's source values, once `migrate dates` has given their order.
 - An earlier version doesn't have to read a folder that this one has written, and may call it damaged.
 - Separators that overlap don't hold off the switch. They're found from the left, so `1---2` on `--`
   gives `1` and `-2`.
@@ -33,6 +32,10 @@ Each has an answer for now, which the owner may want to change.
 - `import` takes any id, even one with a NUL in it, which no command line can name.
 - The files don't have to stand up to someone who replaces them on purpose. A longer log from a copy of
   the same folder is believed. So is one that's forged with good checksums, or it makes commands panic.
+- `migrate load` only refuses a review from an earlier migration if its header differs. So work on a
+  review outlasts a rollback, and its rows are checked against the records and types as they are now.
+- `migrate load` doesn't skip a record that a colleague has corrected since the review. Only a changed
+  source value puts a row out of date, so the row replaces that correction.
 
 ### Reviews and corrections
 - `migrate review`, `correct`, `uncorrect` and `load` work at every stage of a retype or a split, and
@@ -51,6 +54,17 @@ Each has an answer for now, which the owner may want to change.
   no id, an id appears twice, a result is unknown, or an asking row has a value that doesn't fit, even
   if that row is out of date.
 - A load's counts have commas like the others that are printed, as in `corrected 1,530`.
+
+### Slash dates
+- `migrate dates mdy` or `dmy` works at every stage of a retype to date, or of a split with a date among
+  its new columns, and is refused at any other time. It prints nothing, even if records become stuck.
+- A slash date is one or two digits, a slash, one or two digits, a slash and a four-digit year, with
+  nothing around it. The digits are 0 to 9. In a split, each part that goes to a date column may be one.
+- The latest order holds at once for every source value, including those that were already converted or
+  are edited later. Giving it changes neither the stage nor the progress, and keeps every correction.
+- A value that's typed or loaded for a date column, a correction included, is never read as a slash date.
+- While an order is set, `status` shows it just after the progress. It can be replaced but not taken
+  away, and it ends with its migration.
 
 ### The rest
 - One migration runs at a time. One that's rolled back stops its `migrate run` with exit code 1.
