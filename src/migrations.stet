@@ -96,7 +96,7 @@ pub fn Migration.preview(self, id: Str, cells: [Value]) -> Preview {
 // Converts a record's cells. An added column starts past the last cell, and so has no source.
 pub fn draft_for(plan: Plan, start: Size, cells: [Value]) -> Draft {
   // The register's claims go by this function, so this is what ties them to the record's own value.
-  claim if start < cells.size { result == plan.convert(cells[start]) }
+  claim if start < cells.size { result == plan.convert(cells[start], none) }
 
-  plan.convert(cells.get(start) else :empty)
+  plan.convert(cells.get(start) else :empty, none)
 }

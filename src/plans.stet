@@ -1,6 +1,6 @@
 // What a migration does to a layout, and the rules by which it converts a value.
 import ./columns { Column }
-import ./values { Dollars, Kind, Value, Words }
+import ./values { DateOrder, Dollars, Kind, Value, Words }
 
 pub type Plan =
   | add(Column, fill: Text)  // Every record gets `fill`.
@@ -41,7 +41,7 @@ pub spec fn is_split_of(cells: [Value], text: [u8], separator: [u8]) -> Bool {
 }
 
 // `value` is what a record has in the source column, and is empty if there's no such column.
-pub fn Plan.convert(self, value: Value) -> Draft {
+pub fn Plan.convert(self, value: Value, order: DateOrder?) -> Draft {
   // Each new column gets one value of its own kind.
   claim if result is :converted(cells) {
     cells.size == @new_columns().size
@@ -93,8 +93,8 @@ pub fn Plan.convert(self, value: Value) -> Draft {
 
   match self {
     :add(column, fill) => one_cell(column.kind.read(fill), fill, column.kind)
-    :retype(column) => one_cell(retyped(value, column.kind), value.spelling(), column.kind)
-    :split(_, separator, into) => split(value.spelling(), separator, into)
+    :retype(column) => one_cell(retyped(value, column.kind, order), value.spelling(), column.kind)
+    :split(_, separator, into) => split(value.spelling(), separator, into, order)
   }
 }
 
@@ -104,18 +104,18 @@ fn one_cell(value: Value?, text: Str, kind: Kind) -> Draft {
 
 // Numbers convert if they're exactly equal, and any other value if its spelling reads as the new
 // kind.
-fn retyped(value: Value, kind: Kind) -> Value? {
+fn retyped(value: Value, kind: Kind, order: DateOrder?) -> Value? {
   match (value, kind) {
     (:money(amount), :integer) => {
       if amount.units % 100 == 0 { some(:integer(amount.units / 100)) } else { none }
     }
     (:integer(number), :money) => some(:money(Dollars.units(try number.checked_mul(100))))
-    else => kind.read(value.spelling())
+    else => kind.read_source(value.spelling(), order)
   }
 }
 
 // There has to be exactly one part for each column, since anything else would take a guess.
-fn split(text: Str, separator: Str, into: [Column]) -> Draft {
+fn split(text: Str, separator: Str, into: [Column], order: DateOrder?) -> Draft {
   claim if result is :converted(cells) {
     cells.size == into.size and every at in 0..cells.size { cells[at].has_kind(into[at].kind) }
   }
@@ -137,7 +137,7 @@ fn split(text: Str, separator: Str, into: [Column]) -> Draft {
   var cells = List<Value>()
   for at, part in parts {
     kind = into[at].kind
-    cells.push(kind.read(part) else return :stuck(:misfit(part, kind)))
+    cells.push(kind.read_source(part, order) else return :stuck(:misfit(part, kind)))
   }
 
   :converted(cells)

@@ -1,6 +1,6 @@
 // Returns the new cells as they're spelled, or else the problem.
-fn outcome(plan: Plan, kind: Kind, text: Str) -> Text {
-  match plan.convert(kind.read(text) else panic("the test's value fits")) {
+fn outcome(plan: Plan, kind: Kind, text: Str, order: DateOrder? = none) -> Text {
+  match plan.convert(kind.read(text) else panic("the test's value fits"), order) {
     :converted(cells) => cells.map(cell => cell.spelling()).join("|")
     :stuck(problem) => problem.message()
   }
@@ -44,6 +44,17 @@ test "a split needs one fitting part for each column" {
   expect split_outcome("Lee, Ann", :date) == `"Ann" isn't a date such as 2027-03-04`
 }
 
+test "an order applies to a retype to date, and to each part that goes to a date column" {
+  (date, note) = (Column { name: "on", kind: :date }, Column { name: "note", kind: :text })
+  expect outcome(:retype(date), :text, "3/4/2027", :mdy) == "2027-03-04"
+  term = Plan.split("term", " ", [date, note, date])
+  expect outcome(term, :text, "3/4/2027 3/4/2027 13/4/2027", :dmy)
+    == "2027-04-03|3/4/2027|2027-04-13"
+  expect outcome(term, :text, "2027-01-02 to 3/4/2027", :mdy) == "2027-01-02|to|2027-03-04"
+  expect outcome(term, :text, "3/4/2027 to 13/4/2027", :mdy).starts_with(`"13/4/2027" isn't`)
+  expect outcome(term, :text, "3/4/2027 to 13/4/2027").starts_with(`"3/4/2027" isn't`)
+}
+
 test "separators that overlap are found from the left" {
   into = List.filled(2, Column { name: "part", kind: :text })
   expect outcome(:split("both", "--", into), :text, "a---b") == "a|-b"
@@ -67,14 +78,14 @@ fn kind_unless_text(value: Value) -> Kind? {
 
 test "a number or a date that's retyped can be retyped back" (value: Value, to: Kind) {
   from = kind_unless_text(value) else return
-  if retyped(value, to) is some(there) { expect retyped(there, from) == value }
+  if retyped(value, to, none) is some(there) { expect retyped(there, from, none) == value }
 }
 
 test "text that's split can be joined again" (pieces: List<u8>, is_doubled: Bool) {
   text = pieces.map(piece => if piece % 3 == 0 { "-" } else { "a" }).join("")
   separator = if is_doubled { "--" } else { "-" }
   into = List.filled(each(2..5), Column { name: "part", kind: :text })
-  if not text.is_empty() and split(text, separator, into) is :converted(cells) {
+  if not text.is_empty() and split(text, separator, into, none) is :converted(cells) {
     expect cells.map(cell => cell.spelling()).join(separator) == text
   }
 }

@@ -17,6 +17,10 @@ pub table Kind | description: Str {
   date         | "a date such as 2027-03-04"
 }
 
+// How a migration's source values write slash dates. 3/4/2027 is in March by `mdy`, and in April
+// by `dmy`.
+pub type DateOrder = mdy | dmy
+
 // Returns the value's one standard spelling.
 pub fn Value.spelling(self) -> Text {
   claim @is_meant_by(result)
@@ -96,6 +100,23 @@ pub fn Kind.read(self, text: Str) -> Value? {
     :money => some(:money(try read_money(text)))
     :date => some(:date(try time.Date.parse(text)))
   }
+}
+
+// Reads a migration's source value, or a part of one. Only those may be slash dates.
+pub fn Kind.read_source(self, text: Str, order: DateOrder?) -> Value? {
+  if self is :date and order is some(given) and read_slash_date(text, given) is some(day) {
+    return some(:date(day))
+  }
+
+  @read(text)
+}
+
+fn read_slash_date(text: Str, order: DateOrder) -> time.Date? {
+  (first, some(rest)) = text.cut('/') else return none
+  (second, some(year)) = rest.cut('/') else return none
+  if first.size > 2 or second.size > 2 or year.size != 4 { return none }
+  (month, day) = if order is :mdy { (first, second) } else { (second, first) }
+  time.Date.of(try year.parse_digits(10), try month.parse_digits(10), try day.parse_digits(10))
 }
 
 // Spelling the number again refuses "1,20", and also "007", whose zeros may be part of a code.

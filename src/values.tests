@@ -98,3 +98,46 @@ test "every short jumble of digits and marks is read as the model reads it" {
 test "an amount of any size reads back with a dollar sign and commas" (amount: Dollars) {
   expect Kind.money.read("${amount.text().with_commas()}") == :money(amount)
 }
+
+fn slash_date(text: Str, order: DateOrder?) -> Text? {
+  Kind.date.read_source(text, order).map(value => value.spelling())
+}
+
+test "a slash date is read in the order that's given, and not without one" {
+  text = each("3/4/2027", "03/04/2027", "3/04/2027", "03/4/2027")
+  expect slash_date(text, :mdy) == "2027-03-04"
+  expect slash_date(text, :dmy) == "2027-04-03"
+  expect slash_date(each(text, "4/4/2027", "13/4/2027", "4/13/2027"), none) is none
+}
+
+test "a slash date has to be a real day in that order" {
+  expect slash_date("02/29/2028", :mdy) == "2028-02-29"
+  expect slash_date("13/4/2027", :dmy) == "2027-04-13"
+  expect slash_date(each("13/4/2027", "2/29/2027", "2/29/2100", "4/31/2027"), :mdy) is none
+  expect slash_date(each("4/13/2027", "29/2/2027", "0/4/2027", "4/00/2027"), :dmy) is none
+}
+
+test "nothing else with slashes is a date" {
+  order = each(DateOrder.all)
+  for text in [
+    "3/4/27", "3/4/027", "3/4/02027", "003/4/2027", "3/004/2027", "2027/03/04", "3/2027", "/4/2027",
+    "3//2027", "3/4/", "//", "3/4/2027/", "3/4/5/27", " 3/4/2027", "3/ 4/2027", "3/4/2027 ",
+    "3/4/2027\n", "3/4/2027 0:00", "+3/4/2027", "3/4/-027", "3/4/2_27", "3-4-2027", "3.4.2027",
+    "٣/4/2027", "a/4/2027",
+  ] {
+    expect (text, slash_date(text, order)) == (text, none)
+  }
+}
+
+test "an order makes no difference to blanks, to dashed dates or to other kinds" {
+  (kind, text) = (each(Kind.all), each("", "2027-03-04", "2027-02-29", "12", "3/4/2027"))
+  if kind is :date and text.has('/') { return }
+  expect kind.read_source(text, each(DateOrder.all)) == kind.read(text)
+}
+
+test "any day reads back from its slash date" (date: time.Date, is_padded: Bool) {
+  width = if is_padded { 2 } else { 1 }
+  (month, day, year) = (date.month.zero_pad(width), date.day.zero_pad(width), date.year.zero_pad(4))
+  expect read_slash_date("{month}/{day}/{year}", :mdy) == date
+  expect read_slash_date("{day}/{month}/{year}", :dmy) == date
+}
