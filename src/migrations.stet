@@ -2,7 +2,7 @@
 import ./columns as layout { Column }
 import ./plans { Draft, Plan }
 import ./refusals { Refusal }
-import ./values { Value }
+import ./values { DateOrder, Value }
 
 pub table Stage | meaning: Str {
   hidden        | "the new columns exist, unseen"
@@ -20,6 +20,7 @@ pub data Migration {
   stage: Stage,
   drafts: Map<Text, Draft>,
   corrections: Map<Text, List<Value>> = Map(),
+  date_order: DateOrder? = none,
 }
 
 pub table Outcome | label: Str {
@@ -87,16 +88,16 @@ pub fn Migration.new_cells(self, id: Str) -> [Value]? {
 // A saved draft is what the switch will use, so a record is only converted here if it has none yet.
 pub fn Migration.preview(self, id: Str, cells: [Value]) -> Preview {
   if @corrections.get(id) is some(new) { return :corrected(new) }
-  match @drafts.get(id) else draft_for(@plan, @start, cells) {
+  match @drafts.get(id) else @draft_for(cells) {
     :converted(new) => :converts(new)
     :stuck(_) => :stuck
   }
 }
 
 // Converts a record's cells. An added column starts past the last cell, and so has no source.
-pub fn draft_for(plan: Plan, start: Size, cells: [Value]) -> Draft {
+pub fn Migration.draft_for(self, cells: [Value]) -> Draft {
   // The register's claims go by this function, so this is what ties them to the record's own value.
-  claim if start < cells.size { result == plan.convert(cells[start], none) }
+  claim if @start < cells.size { result == @plan.convert(cells[@start], @date_order) }
 
-  plan.convert(cells.get(start) else :empty, none)
+  @plan.convert(cells.get(@start) else :empty, @date_order)
 }

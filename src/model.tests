@@ -8,7 +8,7 @@ import ./refusals { Refusal }
 import ./register { Entry, Field, Register, Request }
 import ./reviews
 import ./store
-import ./values { Kind }
+import ./values { DateOrder, Kind }
 
 type Id = one | two | three
 
@@ -19,10 +19,14 @@ table Word | text: Str {
   cents    | "7.50"
   pair     | "7 x"
   triple   | "x x x"
+  dashed   | "2027-03-04"
+  slashed  | "3/4/2027"
+  late     | "13/4/2027"
+  dated    | "3/4/2027 x"
 }
 
 // Every plan is about the column "a".
-type Change = add | retype(Kind) | split
+type Change = add | retype(Kind) | split(has_date: Bool)
 
 type Step =
   | put(Id, is_source: Bool, Word)
@@ -34,13 +38,20 @@ type Step =
   | roll_back
   | correct(Id, Word, names_rest: Bool)
   | uncorrect(Id)
+  | order_dates(DateOrder)
+
+fn first_kind(has_date: Bool) -> Kind {
+  if has_date { :date } else { :integer }
+}
 
 fn plan_for(change: Change) -> Plan {
   match change {
     :add => :add(Column { name: "added", kind: :money }, "8")
     :retype(kind) => :retype(Column { name: "a", kind })
-    :split =>
-      :split("a", " ", [Column { name: "a", kind: :integer }, Column { name: "rest", kind: :text }])
+    :split(has_date) => {
+      first = Column { name: "a", kind: first_kind(has_date) }
+      :split("a", " ", [first, Column { name: "rest", kind: :text }])
+    }
   }
 }
 
@@ -60,6 +71,7 @@ fn request_for(step: Step) -> Request {
       :correct(id.name, rest + [Field { name: "a", text: word.text }])
     }
     :uncorrect(id) => :uncorrect(id.name)
+    :order_dates(order) => :order_dates(order)
   }
 }
 
@@ -69,7 +81,18 @@ fn fitted(kind: Kind, text: Str) -> Text? {
   match (kind, text) {
     (:integer, "7" | "8") | (:money, "7.00" | "7.50" | "8.00") => text
     (:money, "7" | "8") => "{text}.00"
+    (:date, "2027-03-04" | "2027-04-03" | "2027-04-13") => text
     else => none
+  }
+}
+
+// The same for a source value, which may be a slash date.
+fn fitted_source(kind: Kind, text: Str, order: DateOrder?) -> Text? {
+  match (kind, text, order) {
+    (:date, "3/4/2027", some(:mdy)) => "2027-03-04"
+    (:date, "3/4/2027", some(:dmy)) => "2027-04-03"
+    (:date, "13/4/2027", some(:dmy)) => "2027-04-13"
+    else => fitted(kind, text)
   }
 }
 
@@ -82,6 +105,7 @@ data Model {
   advances: Int = 0,
   visited: Set<Text> = Set(),           // by backfill or by a mirrored write
   corrections: Map<Text, Row> = Map(),  // with just the new columns
+  order: DateOrder? = none,
 }
 
 // Returns whether the step is allowed.
@@ -103,7 +127,7 @@ fn Model.follow(edit self, step: Step) -> Bool {
     }
     :begin(change) => {
       if @change is not none or not @allows(change) { return false }
-      (@change, @advances, @visited, @corrections) = (change, 0, Set(), Map())
+      (@change, @advances, @visited, @corrections, @order) = (change, 0, Set(), Map(), none)
     }
     :advance => {
       if @change is none or @advances == 2 { return false }
@@ -118,7 +142,7 @@ fn Model.follow(edit self, step: Step) -> Bool {
     :correct(id, word, names_rest) => {
       kind = match (@change, names_rest) {
         (some(:retype(new)), false) => new
-        (some(:split), true) => Kind.integer
+        (some(:split(has_date)), true) => first_kind(has_date)
         else => return false
       }
 
@@ -128,6 +152,10 @@ fn Model.follow(edit self, step: Step) -> Bool {
       @corrections[id.name] = row
     }
     :uncorrect(id) => return @change is not none and @corrections.swap_remove(id.name) is not none
+    :order_dates(order) => {
+      if @change is not some(:retype(:date) | :split(true)) { return false }
+      @order = order
+    }
   }
 
   true
@@ -136,7 +164,7 @@ fn Model.follow(edit self, step: Step) -> Bool {
 // The row as the switch would leave it, or none if it's stuck.
 fn Model.switched_row(self, id: Str, change: Change) -> Row? {
   var row = copy @rows[id]
-  correction = @corrections.get(id) else return converted(row, @kinds["a"], change)
+  correction = @corrections.get(id) else return converted(row, @kinds["a"], change, @order)
   for name, text in correction { row[name] = text }
   row
 }
@@ -145,7 +173,7 @@ fn Model.switched_row(self, id: Str, change: Change) -> Row? {
 fn Model.review(self) -> Text? {
   change = try @change
   if change is :add { return none }
-  names: List<Text> = if change is :split { ["a", "rest"] } else { ["a"] }
+  names: List<Text> = if change is :split(_) { ["a", "rest"] } else { ["a"] }
   var text = "id,old:a,{names.map(name => "new:{name}").join(",")},result\n"
   for id in @rows.keys().sorted() {
     row = @switched_row(id, change)
@@ -168,7 +196,7 @@ fn Model.allows(self, change: Change) -> Bool {
   match change {
     :add => not @kinds.has("added")
     :retype(kind) => @kinds["a"] != kind
-    :split => not @kinds.has("rest")
+    :split(_) => not @kinds.has("rest")
   }
 }
 
@@ -181,22 +209,25 @@ fn Model.switch(edit self) -> Bool {
   match change {
     :add => @kinds["added"] = :money
     :retype(kind) => @kinds["a"] = kind
-    :split => (@kinds["a"], @kinds["rest"]) = (:integer, :text)
+    :split(has_date) => (@kinds["a"], @kinds["rest"]) = (first_kind(has_date), :text)
   }
 
   (@rows, @change) = (rows, none)
   true
 }
 
-fn converted(take row: Row, was: Kind, change: Change) -> Row? {
+fn converted(take row: Row, was: Kind, change: Change, order: DateOrder?) -> Row? {
   text = copy row["a"]
   match change {
     :add => row["added"] = "8.00"
     :retype(:integer) if was is :money => row["a"] = try fitted(:integer, text.trim_suffix(".00"))
-    :retype(kind) => row["a"] = try fitted(kind, text)
-    :split if text == "" => row["rest"] = ""
-    :split if text == "7 x" => (row["a"], row["rest"]) = ("7", "x")
-    :split => return none
+    :retype(kind) => row["a"] = try fitted_source(kind, text, order)
+    :split(_) if text == "" => row["rest"] = ""
+    :split(false) if text == "7 x" => (row["a"], row["rest"]) = ("7", "x")
+    :split(true) if text == "3/4/2027 x" => {
+      (row["a"], row["rest"]) = (try fitted_source(:date, "3/4/2027", order), "x")
+    }
+    :split(_) => return none
   }
 
   row
@@ -218,9 +249,13 @@ fn review_of(register: Register) -> Text? {
   some(reviews.review(register, only_stuck: false)) catch Refusal(_) { none }
 }
 
-// Random steps seldom get a migration to its end, so `finish` tries all that it takes, and
-// `correct` all that a correction does.
-type Move = step(Step) | finish(Change) | correct(Id, source: Word, Change, Word)
+// Random steps seldom get a migration to its end, so `finish` tries all that it takes,
+// `correct` all that a correction does, and `reorder` gives an order to a record that has a draft.
+type Move =
+  | step(Step)
+  | finish(Change)
+  | correct(Id, source: Word, Change, Word)
+  | reorder(Id, is_split: Bool, DateOrder)
 
 fn steps_of(move: Move) -> List<Step> {
   match move {
@@ -230,7 +265,12 @@ fn steps_of(move: Move) -> List<Step> {
       opening + Id.all.map(id => Step.backfill(id)) + [:switch]
     }
     :correct(id, source, change, word) => {
-      [:put(id, true, source), :begin(change), :correct(id, word, change is :split)]
+      [:put(id, true, source), :begin(change), :correct(id, word, change is :split(_))]
+    }
+    :reorder(id, is_split, order) => {
+      change: Change = if is_split { :split(true) } else { :retype(:date) }
+      source: Word = if is_split { :dated } else { :slashed }
+      [:begin(change), :advance, :put(id, true, source), :order_dates(order)]
     }
   }
 }

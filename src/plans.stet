@@ -28,6 +28,11 @@ pub fn Plan.new_columns(self) -> List<Column> {
   }
 }
 
+// An added column has no source values, so no order can apply to it.
+pub fn Plan.takes_date_order(self) -> Bool {
+  self is not :add(_, _) and @new_columns().any(column => column.kind is :date)
+}
+
 // Each cell stands for one part of the text, in order, and those parts make up all of it.
 pub spec fn is_split_of(cells: [Value], text: [u8], separator: [u8]) -> Bool {
   if text.size == 0 {

@@ -22,6 +22,7 @@ pub type Refusal =
   | not_new(name: Text)
   | left_out(name: Text)
   | no_correction(id: Text)
+  | takes_no_date_order
   | out_of_order
   | was_rolled_back(number: Size)
   | has_switched(number: Size)
@@ -48,6 +49,7 @@ pub fn Refusal.message(self) -> Text {
     :not_new(name) => "{name} isn't one of the new columns"
     :left_out(name) => "a correction has to give {name} too"
     :no_correction(id) => "there's no correction of {id}"
+    :takes_no_date_order => "only a retype to date, or a split with a date, takes a date order"
     :out_of_order => "the migration isn't at the stage for that"
     :was_rolled_back(number) => "migration {number} was rolled back"
     :has_switched(number) => "migration {number} has switched, so it can't be rolled back"

@@ -7,10 +7,10 @@ part proofs/register
 
 import bytes { Bytes }
 import ./columns as layout { Column }
-import ./migrations { EndedMigration, Migration, Outcome, Stage, draft_for }
+import ./migrations { EndedMigration, Migration, Outcome, Stage }
 import ./plans { Draft, Plan, Problem }
 import ./refusals { Refusal, StuckRecord }
-import ./values { Value }
+import ./values { DateOrder, Value }
 
 // A record's values, in the order of the columns.
 pub type Cells = List<Value>
@@ -36,6 +36,7 @@ pub type Request =
   | roll_back
   | correct(id: Text, fields: List<Field>)  // Sets the record's new columns by hand.
   | uncorrect(id: Text)
+  | order_dates(DateOrder)  // Says how the source values write slash dates.
 
 // Entries hold converted values, so a saved one means the same if the conversion rules change.
 pub type Entry =
@@ -48,13 +49,14 @@ pub type Entry =
   | roll_back
   | correct(id: Text, cells: Cells)
   | uncorrect(id: Text)
+  | order_dates(DateOrder, drafts: Map<Text, Draft>)  // These replace all of the drafts.
 
 // No draft is stale: each is the conversion of what its record holds now.
 pub spec fn Register.drafts_are_current(self) -> Bool {
   migration = @migration else return true
   (migration.stage is not :hidden or migration.drafts.is_empty())
     and every id, draft in migration.drafts {
-      @records.get(id) is some(cells) and draft == draft_for(migration.plan, migration.start, cells)
+      @records.get(id) is some(cells) and draft == migration.draft_for(cells)
     }
 }
 
@@ -136,7 +138,7 @@ pub spec fn Register.problem_of(self, id: Str) -> Problem? {
   migration = try @migration
   if migration.corrections.has(id) { return none }
   cells = try @records.get(id)
-  if draft_for(migration.plan, migration.start, cells) is :stuck(problem) { problem } else { none }
+  if migration.draft_for(cells) is :stuck(problem) { problem } else { none }
 }
 
 // Only the switch is left.
@@ -298,8 +300,7 @@ pub fn Register.perform(edit self, request: Request) -> Entry {
           and if migration.corrections.get(id) is some(new) {
             migration.is_splice(now, cells, new)
           } else {
-            draft_for(migration.plan, migration.start, cells) is :converted(new)
-              and migration.is_splice(now, cells, new)
+            migration.draft_for(cells) is :converted(new) and migration.is_splice(now, cells, new)
           }
       }
   }
@@ -347,7 +348,7 @@ pub fn Register.perform(edit self, request: Request) -> Entry {
         :put(_, _) =>
           is_kept or (@correction_of(id) is none and @source_of(id) != (old self).source_of(id))
         :switch | :roll_back | :begin(_) => @correction_of(id) is none
-        :advance | :backfill(_) => is_kept
+        :advance | :backfill(_) | :order_dates(_) => is_kept
       }
     }
   }
@@ -366,19 +367,32 @@ spec fn Register.is_fresh(self, entry: Entry) -> Bool {
   match entry {
     :put(_, _, none) => migration.stage is :hidden
     :put(_, cells, some(draft)) => {
-      migration.stage is not :hidden and draft == draft_for(migration.plan, migration.start, cells)
+      migration.stage is not :hidden and draft == migration.draft_for(cells)
     }
     :backfill(id, draft) => {
       migration.stage is not :hidden
         and @records.get(id) is some(cells)
-        and draft == draft_for(migration.plan, migration.start, cells)
+        and draft == migration.draft_for(cells)
     }
     :enter(stage) => stage is not :hidden
     :begin(_) => false
     :switch => every id, _ in @records { migration.new_cells(id) is not none }
     :correct(id, _) => @records.has(id)
+    :order_dates(order, drafts) => @are_redrafted(drafts, order)
     :delete(_) | :roll_back | :uncorrect(_) => true
   }
+}
+
+// They're for the records that have a draft now, and are what those convert to in this order.
+spec fn Register.are_redrafted(self, drafts: Map<Text, Draft>, order: DateOrder) -> Bool {
+  migration = @migration else return false
+  drafts.size == migration.drafts.size
+    and (every id, _ in migration.drafts { drafts.has(id) })
+    and every id, draft in drafts {
+      migration.drafts.has(id)
+        and @records.get(id) is some(cells)
+        and draft == Migration { ..migration, date_order: order }.draft_for(cells)
+    }
 }
 
 // The entry is fresh, and what it holds fits the old columns and the new.
@@ -423,7 +437,7 @@ fn Register.decide(self, request: Request) -> Entry {
       migration = @under_way()
       if migration.stage is not :backfilling { fail Refusal.out_of_order }
       cells = @records.get(id) else fail Refusal.no_record(id)
-      :backfill(id, draft_for(migration.plan, migration.start, cells))
+      :backfill(id, migration.draft_for(cells))
     }
     :switch => {
       @check_ready()
@@ -442,7 +456,23 @@ fn Register.decide(self, request: Request) -> Entry {
       if not @under_review().corrections.has(id) { fail Refusal.no_correction(id) }
       :uncorrect(id)
     }
+    :order_dates(order) => {
+      migration = @under_way()
+      if not migration.plan.takes_date_order() { fail Refusal.takes_no_date_order }
+      :order_dates(order, @redrafted(migration, order))
+    }
   }
+}
+
+// A new order would leave the drafts stale. They're made again and not dropped, so that backfill
+// never loses ground under a runner that has already listed what's left.
+fn Register.redrafted(self, migration: Migration, order: DateOrder) -> Map<Text, Draft> {
+  var drafts = Map<Text, Draft>()
+  for id, _ in migration.drafts {
+    drafts[id] = migration.plan.convert(@records[id][migration.start], order)
+  }
+
+  drafts
 }
 
 fn Register.under_way(self) -> read Migration { @migration else fail Refusal.not_migrating }
@@ -471,7 +501,7 @@ pub fn Register.check_ready(self) {
 // What a write of these cells puts in the new columns, once writes are mirrored.
 fn Register.mirrored_draft(self, cells: [Value]) -> Draft? {
   migration = try @migration
-  if migration.stage is :hidden { none } else { draft_for(migration.plan, migration.start, cells) }
+  if migration.stage is :hidden { none } else { migration.draft_for(cells) }
 }
 
 // Returns a record's cells with these fields set. The others are as they were, or else blank.
@@ -548,6 +578,10 @@ fn Register.apply(edit self, take entry: Entry) {
     :roll_back => @end_migration(:rolled_back)
     :correct(id, cells) => @migrating().corrections[id] = cells
     :uncorrect(id) => _ = @migrating().corrections.swap_remove(id)
+    :order_dates(order, drafts) => {
+      @migrating().date_order = order
+      @migrating().drafts = drafts
+    }
   }
 }
 

@@ -33,6 +33,19 @@ test "batches skip the records that were edited or deleted meanwhile" {
   expect rollback_requests(register) fails :has_switched(1)
 }
 
+test "a date order that's given between two batches doesn't set a runner back" {
+  var register = Register([Column { name: "amount", kind: :text }])
+  to_date = Plan.retype(Column { name: "amount", kind: :date })
+  perform_all(edit register, ["A", "B"].map(id => set_amount(id, "3/4/2027")) + [:begin(to_date)])
+  var runner = Runner(register, 1, true)
+  for _ in 0..2 { expect runner.take_step(edit register) == :advance }
+  expect runner.take_step(edit register) == :backfill(["A"])
+  perform_all(edit register, [:order_dates(:dmy)])
+  expect runner.take_step(edit register) == :backfill(["B"])
+  expect runner.take_step(edit register) == :switch
+  expect register.records.all((_, cells) => cells[0].spelling() == "2027-04-03")
+}
+
 test "a runner can stop short of the switch" {
   var register = migrating([]), runner = Runner(register, 2, false)
   for _ in 0..2 { expect runner.take_step(edit register) == :advance }

@@ -16,7 +16,7 @@ pub proof fn previews_are_current(register: Register, id: Str) {
   require register.drafts_are_current()
 
   claim if register.migration is some(migration) and register.records.get(id) is some(cells) {
-    draft = draft_for(migration.plan, migration.start, cells)
+    draft = migration.draft_for(cells)
     match migration.preview(id, cells) {
       :corrected(new) => register.correction_of(id) == new
       :converts(new) => register.correction_of(id) is none and draft == :converted(new)
