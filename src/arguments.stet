@@ -4,7 +4,7 @@ import system
 import ./columns { Column }
 import ./register { Field }
 import ./runner { BatchSize }
-import ./values { Words }
+import ./values { DateOrder, Words }
 
 // Keeps grant award records in a folder, and changes their columns while they're in use.
 pub data Arguments { folder: cli.File, command: Command }
@@ -28,6 +28,7 @@ pub type MigrateCommand =
   | add(column: ColumnArgument, AddOptions)               // begin adding the column NAME:TYPE
   | retype(column: ColumnArgument)                        // begin changing a column to NAME:TYPE
   | split(source: Typed, columns: Columns, SplitOptions)  // begin splitting SOURCE into NAME:TYPEs
+  | dates(order: DateOrder)                               // read slash dates as mdy or dmy
   | review(ReviewOptions)                                 // print each record's new values, as CSV
   // set a record's new values, given each NAME=VALUE
   | correct(id: Typed, fields: List<Assignment>)

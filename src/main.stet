@@ -95,6 +95,7 @@ fn migrate(folder: Path, action: MigrateCommand) {
     :split(source, into, options) => {
       begin(folder, :split(source, options.on, into.map(new => new.column)))
     }
+    :dates(order) => edit_records(folder, [:order_dates(order)])
     :review(options) => print(reviews.review(store.read(folder), only_stuck: options.stuck))
     :correct(id, assignments) => {
       edit_records(folder, [:correct(id, assignments.map(assignment => assignment.field))])

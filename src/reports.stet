@@ -45,6 +45,7 @@ pub fn status(register: Register) -> Text {
     lines.push("migration {register.history.size + 1}: {migration.plan.description()} (under way)")
     lines.push(stage_line(register))
     lines.push(progress_line(register))
+    if migration.date_order is some(order) { lines.push("dates: {order.name}") }
     for stuck in register.stuck_records() { lines.push(stuck_line(stuck)) }
   }
 
