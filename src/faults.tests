@@ -149,3 +149,43 @@ test "a load that races an edit, backfill and a compaction only corrects the val
     expect (amount_of("A1"), amount_of("A2")) == ("7.00", "8.00")
   })
 }
+
+// Sets up two slash dates, with a retype that reads them as mdy and has taken this many steps.
+fn with_order(steps: Int, scene: fn()) {
+  scenarios.run(tool.main, autostart: false, () => {
+    _ = output("init awarded:text")
+    for id in ["A1", "A2"] { _ = output("put {id} awarded=3/4/2027") }
+    _ = output("migrate retype awarded:date")
+    _ = output("migrate dates mdy")
+    for _ in 0..steps { _ = output("migrate step --batch 1") }
+    scene()
+  })
+}
+
+const order_reads: List<Text> = ["db list", "db status", "db migrate review"]
+
+test "whatever fails, a new order holds for every record or for none" with scenarios {
+  with_order(3, () => {
+    check_all_or_nothing("db migrate dates dmy", reads: order_reads, ignored_files: salted_files)
+  })
+}
+
+test "a new order acts as if it came before or after another command" with scenarios {
+  other = each("put A1 awarded=5/6/2027", "migrate step", "migrate dates mdy", "migrate review")
+  with_order(each(3, 4), () => {
+    check_concurrent("db migrate dates dmy", "db {other}", reads: order_reads)
+  })
+}
+
+test "a new order that races an edit, backfill and a compaction holds for every record"
+    with scenarios {
+  with_order(0, () => {
+    run = "migrate run --batch 1 --no-switch"
+    commands = ["migrate dates dmy", "put A1 awarded=5/6/2027", run, "compact"]
+    outcomes = simulate(only: [], () => tasks.map(commands, command => awards(command)))
+    expect outcomes.all(outcome => outcome.exit_code == 0)
+    power_loss()
+    _ = output("migrate run")
+    expect output("list") == "id,awarded\nA1,2027-06-05\nA2,2027-04-03\n"
+  })
+}
