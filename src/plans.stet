@@ -1,6 +1,6 @@
 // What a migration does to a layout, and the rules by which it converts a value.
 import ./columns { Column }
-import ./values { DateOrder, Dollars, Kind, Value, Words }
+import ./values { DateOrder, Dollars, Kind, Value, Words, is_slash_date }
 
 pub type Plan =
   | add(Column, fill: Text)  // Every record gets `fill`.
@@ -34,7 +34,7 @@ pub fn Plan.takes_date_order(self) -> Bool {
 }
 
 // Each cell stands for one part of the text, in order, and those parts make up all of it.
-pub spec fn is_split_of(cells: [Value], text: [u8], separator: [u8]) -> Bool {
+pub spec fn is_split_of(cells: [Value], text: [u8], separator: [u8], order: DateOrder?) -> Bool {
   if text.size == 0 {
     return every cell in cells { cell is :empty }
   }
@@ -42,7 +42,7 @@ pub spec fn is_split_of(cells: [Value], text: [u8], separator: [u8]) -> Bool {
   parts = text.text_parts(separator)
   parts.join(separator) == text
     and parts.size == cells.size
-    and every at in 0..cells.size { cells[at].is_meant_by(parts[at]) }
+    and every at in 0..cells.size { cells[at].is_meant_by_source(parts[at], order) }
 }
 
 // `value` is what a record has in the source column, and is empty if there's no such column.
@@ -66,7 +66,7 @@ pub fn Plan.convert(self, value: Value, order: DateOrder?) -> Draft {
 
   // Text that's retyped keeps its value, and so does a value that's retyped to text.
   claim if self is :retype(_) and result is :converted([cell]) {
-    (if value is :text(words) { cell.is_meant_by(words) })
+    (if value is :text(words) { cell.is_meant_by_source(words, order) })
       and (if cell is :text(words) { value.is_meant_by(words) })
   }
 
@@ -75,7 +75,7 @@ pub fn Plan.convert(self, value: Value, order: DateOrder?) -> Draft {
 
   // A split keeps all of its source's text, with each part in its own column.
   claim if self is :split(_, separator, _) and result is :converted(cells) {
-    is_split_of(cells, value.spelling(), separator)
+    is_split_of(cells, value.spelling(), separator, order)
   }
 
   // Blanks always convert, and so does anything that's retyped to text.
@@ -91,9 +91,15 @@ pub fn Plan.convert(self, value: Value, order: DateOrder?) -> Draft {
     (result is :converted(_)) == (Int.min_value() <= number * 100 <= Int.max_value())
   }
 
-  // Text that a put would accept in the new column converts.
+  // Text that a put would accept in the new column converts, and so does a slash date in the order.
   claim if self is :retype(column) and value is :text(words) {
-    (result is :converted(_)) == (column.kind.read(words) is not none)
+    (result is :converted(_)) == (column.kind.read_source(words, order) is not none)
+  }
+
+  // Text with a slash in it only becomes a date if there's an order, and it's that day in that
+  // order.
+  claim if self is :retype(_) and value is :text(words) and result is :converted([:date(date)]) {
+    if words.has('/') { order is some(given) and is_slash_date(words, date, given) }
   }
 
   match self {
@@ -125,14 +131,14 @@ fn split(text: Str, separator: Str, into: [Column], order: DateOrder?) -> Draft 
     cells.size == into.size and every at in 0..cells.size { cells[at].has_kind(into[at].kind) }
   }
 
-  claim if result is :converted(cells) { is_split_of(cells, text, separator) }
+  claim if result is :converted(cells) { is_split_of(cells, text, separator, order) }
 
   // It's only stuck if it has the wrong number of parts, or one that doesn't fit its column.
   claim if result is :stuck(_) {
     pieces = text.split_text(separator)
     text.size > 0
       and (pieces.size != into.size
-        or any at in 0..into.size { into[at].kind.read(pieces[at]) is none })
+        or any at in 0..into.size { into[at].kind.read_source(pieces[at], order) is none })
   }
 
   if text.is_empty() { return :converted(List.filled(into.size, Value.empty)) }

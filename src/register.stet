@@ -220,7 +220,8 @@ pub fn Register.perform(edit self, request: Request) -> Entry {
       | :backfill(_)
       | :roll_back
       | :correct(_, _)
-      | :uncorrect(_) {
+      | :uncorrect(_)
+      | :order_dates(_) {
     identical(@records, old @records)
   }
 
@@ -250,12 +251,22 @@ pub fn Register.perform(edit self, request: Request) -> Entry {
     succeeds == (old @records).has(id) and not @needs_backfill(id)
   }
 
-  // Edits, corrections and backfill never set a migration back.
-  claim if request is :put(_, _) | :delete(_) | :backfill(_) | :correct(_, _) | :uncorrect(_) {
+  // Edits, corrections, date orders and backfill never set a migration back.
+  claim if request is :put(_, _)
+      | :delete(_)
+      | :backfill(_)
+      | :correct(_, _)
+      | :uncorrect(_)
+      | :order_dates(_) {
     @migration?.stage == old @migration?.stage
   }
 
-  claim if request is :put(_, _) | :delete(_) | :backfill(_) | :correct(_, _) | :uncorrect(_)
+  claim if request is :put(_, _)
+        | :delete(_)
+        | :backfill(_)
+        | :correct(_, _)
+        | :uncorrect(_)
+        | :order_dates(_)
       and @migration?.stage != :hidden {
     every id: Text {
       if @needs_backfill(id) { (old self).needs_backfill(id) }
@@ -353,6 +364,26 @@ pub fn Register.perform(edit self, request: Request) -> Entry {
     }
   }
 
+  // An order is accepted at every stage of a migration that makes dates of its source, and no
+  // other.
+  claim if request is :order_dates(order) {
+    succeeds
+        == (@migration is some(migration) and match migration.plan {
+          :add(_, _) => false
+          :retype(column) => column.kind is :date
+          :split(_, _, into) => any column in into { column.kind is :date }
+        })
+      and if succeeds { @migration?.date_order == order }
+  }
+
+  // A migration begins with no order, and nothing else gives it one or changes it.
+  claim if request is :begin(_) and succeeds { @migration?.date_order is none }
+  claim if request is not :order_dates(_)
+      and @migration is some(now)
+      and old @migration is some(was) {
+    now.date_order == was.date_order
+  }
+
   entry = @decide(request)
   @apply(entry)
   entry
@@ -402,6 +433,9 @@ spec fn Register.can_apply(self, entry: Entry) -> Bool {
     and (if entry is :begin(migration) { migration.suits(@columns) })
     and (if entry is :correct(_, new) and @migration is some(migration) {
       correction_fits(new, migration.plan)
+    })
+    and (if entry is :order_dates(_, drafts) and @migration is some(migration) {
+      every _, draft in drafts { draft_fits(draft, migration.plan) }
     })
     and if entry is :put(_, _, some(draft)) | :backfill(_, draft)
         and @migration is some(migration) {
@@ -466,7 +500,7 @@ fn Register.decide(self, request: Request) -> Entry {
 
 // A new order would leave the drafts stale. They're made again and not dropped, so that backfill
 // never loses ground under a runner that has already listed what's left.
-fn Register.redrafted(self, migration: Migration, order: DateOrder) -> Map<Text, Draft> {
+inline fn Register.redrafted(self, migration: Migration, order: DateOrder) -> Map<Text, Draft> {
   var drafts = Map<Text, Draft>()
   for id, _ in migration.drafts {
     drafts[id] = migration.plan.convert(@records[id][migration.start], order)

@@ -57,6 +57,34 @@ pub spec fn Value.is_meant_by(self, text: [u8]) -> Bool {
   }
 }
 
+// The same for a migration's source text, which may also be a slash date if there's an order.
+pub spec fn Value.is_meant_by_source(self, text: [u8], order: DateOrder?) -> Bool {
+  @is_meant_by(text)
+    or (self is :date(date) and order is some(given) and is_slash_date(text, date, given))
+}
+
+// The text is this day in this order, with or without a zero before a single digit.
+pub spec fn is_slash_date(text: [u8], date: time.Date, order: DateOrder) -> Bool {
+  (first, second) = match order {
+    :mdy => (Int(date.month), Int(date.day))
+    :dmy => (Int(date.day), Int(date.month))
+  }
+
+  any first_width in 1..=2 {
+    any second_width in 1..=2 {
+      text == with_slashes(
+        zero_padded(first, first_width),
+        zero_padded(second, second_width),
+        zero_padded(date.year, 4),
+      )
+    }
+  }
+}
+
+pub spec fn with_slashes(first: [u8], second: [u8], third: [u8]) -> [u8] {
+  first + ['/'] + second + ['/'] + third
+}
+
 pub spec fn without_commas(text: [u8]) -> [u8] { text.filter(byte => byte != ',') }
 
 pub spec fn figures_in(text: [u8]) -> [u8] { without_commas(text).filter(byte => byte != '$') }
@@ -104,6 +132,21 @@ pub fn Kind.read(self, text: Str) -> Value? {
 
 // Reads a migration's source value, or a part of one. Only those may be slash dates.
 pub fn Kind.read_source(self, text: Str, order: DateOrder?) -> Value? {
+  // An order only adds slash dates, and only for a date.
+  claim if order is none or self is not :date or @read(text) is not none { result == @read(text) }
+  claim if result is some(value) {
+    value.has_kind(self) and value.is_meant_by_source(text, order)
+  }
+
+  claim every date: time.Date {
+    if self is :date and order is some(given) and is_slash_date(text, date, given) {
+      result == :date(date)
+    }
+  }
+
+  // Nothing is guessed. Without an order, no text with a slash in it is a date.
+  claim if self is :date and order is none and text.has('/') { result is none }
+
   if self is :date and order is some(given) and read_slash_date(text, given) is some(day) {
     return some(:date(day))
   }
@@ -112,9 +155,19 @@ pub fn Kind.read_source(self, text: Str, order: DateOrder?) -> Value? {
 }
 
 fn read_slash_date(text: Str, order: DateOrder) -> time.Date? {
+  claim if result is some(date) { is_slash_date(text, date, order) }
+  claim every date: time.Date {
+    if is_slash_date(text, date, order) { result == date }
+  }
+
+  proof slash_dates_come_apart(text, order)
   (first, some(rest)) = text.cut('/') else return none
   (second, some(year)) = rest.cut('/') else return none
   if first.size > 2 or second.size > 2 or year.size != 4 { return none }
+  proof digits_are_padded(first)
+  proof digits_are_padded(second)
+  proof digits_are_padded(year)
+  prove text == with_slashes(first, second, year)
   (month, day) = if order is :mdy { (first, second) } else { (second, first) }
   time.Date.of(try year.parse_digits(10), try month.parse_digits(10), try day.parse_digits(10))
 }

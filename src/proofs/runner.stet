@@ -90,7 +90,8 @@ pub fn run_to_the_end(
             | :advance
             | :backfill(_)
             | :correct(_, _)
-            | :uncorrect(_) {
+            | :uncorrect(_)
+            | :order_dates(_) {
           _ = register.perform(request) catch _ {}
         }
       }

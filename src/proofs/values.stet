@@ -45,3 +45,34 @@ proof fn spellings_read_back(value: Value) {
     amount_reads_back(fixed_point_text(amount.units, 2), amount.units)
   }
 }
+
+// Digits are their own number, padded with zeros to their own width.
+proof fn digits_are_padded(digits: [u8]) {
+  claim if digits.parse_digits(10) is some(number) { digits == zero_padded(number, digits.size) }
+  decreases digits.size
+
+  one_decimal(digits)
+  if digits.size > 1 { digits_are_padded(digits[1..]) }
+}
+
+// Cutting a slash date at its slashes gives back its three numbers.
+proof fn slash_dates_come_apart(text: [u8], order: DateOrder) {
+  claim every date: time.Date {
+    if is_slash_date(text, date, order) {
+      text.cut('/') is (first, some(rest))
+        and rest.cut('/') is (second, some(year))
+        and first.size <= 2
+        and second.size <= 2
+        and year.size == 4
+        and first.parse_digits(10) == (if order is :mdy { Int(date.month) } else { Int(date.day) })
+        and second.parse_digits(10) == (if order is :mdy { Int(date.day) } else { Int(date.month) })
+        and year.parse_digits(10) == Int(date.year)
+    }
+  } by {
+    number_reads_back(date.year, 4)
+    number_reads_back(date.month, 1)
+    number_reads_back(date.month, 2)
+    number_reads_back(date.day, 1)
+    number_reads_back(date.day, 2)
+  }
+}
