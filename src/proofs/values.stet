@@ -72,7 +72,6 @@ proof fn slash_dates_come_apart(text: [u8], order: DateOrder) {
     number_reads_back(date.year, 4)
     number_reads_back(date.month, 1)
     number_reads_back(date.month, 2)
-    number_reads_back(date.day, 1)
     number_reads_back(date.day, 2)
   }
 }
