@@ -56,8 +56,23 @@ record is edited, corrected or deleted, and `status` lists those records. Any co
 | `text` | anything | |
 | `integer` (64 bits) | `1200`, `-1,200`, money with no cents | `007`, `1,20`, `12.50` |
 | `money` | `1200`, `1200.5`, `$1,200.50`, an integer that fits | `1.005`, `12,50`, `€5` |
-| `date` | `2027-03-04` | `03/04/2027`, `2027-02-29` |
+| `date` | `2027-03-04`, and `3/4/2027` if an order is set | `3/4/2027` with no order, `3/4/27`, `2027-02-29` |
 | a split | exactly one part for each new column, each of its column's type | more parts, or fewer |
+
+## Dates with slashes
+At any stage of a retype to date, or of a split with a date among its new columns, you can say how the
+source values write their slash dates.
+
+```sh
+awards db migrate retype awarded:date
+awards db migrate dates mdy      # 3/4/2027 and 03/04/2027 become 2027-03-04. By dmy, 2027-04-03.
+awards db migrate review
+```
+
+The year has to have four digits, and the day has to exist in that order, so by `mdy`, `13/4/2027` is
+stuck. Giving an order again replaces it for every record, even those that backfill has passed, and keeps
+your corrections. `status` shows the order, which ends with its migration. A value that you type or load
+for a date column still has to be written as `2027-03-04`.
 
 ## Reviewing and correcting
 At any stage of a retype or a split, you can see what the switch would do, and supply your own values.
@@ -94,22 +109,27 @@ src/frames.stet and src/store.stet describe them. The log grows until `compact` 
 
 Each command reads the whole log into memory. A read or an edit takes about 0.03 s with 100,000
 records, and 0.5 s and 460 MB with a million. A review of a million records takes about 1 s, and loading
-a million corrections 2.5 s and 1.2 GB. Other commands wait while a load is checked and saved.
+a million corrections 2.5 s and 1.2 GB. Other commands wait while a load is checked and saved, and
+while `migrate dates` converts again the records that were already converted. For a million, that takes
+about 1.5 s and adds 20 MB to the log.
 
 ## What's proved, and what's tested
 `stet prove --list-claims` lists the claims. They're about calls that return, unless one says more.
 
 **Conversions** (src/values.stet, src/plans.stet)
 - Each converted value has its column's type, and a retype never blanks a value. Text that becomes a
-  number has the value that its sign, digits and point spell. Text and dates are kept to the letter,
-  and between whole numbers and money every cent is kept. An added column holds what its fill means.
+  number has the value that its sign, digits and point spell. Text and dashed dates are kept to the
+  letter, and between whole numbers and money every cent is kept. An added column holds what its fill means.
 - A split's parts make up all of its source's text, and each column holds what its own part means.
 - Blanks and retypes to text always convert, and so does a number that's written as `list` would print
   it in the new column. Money converts to a whole number exactly if it has no cents, and back if it
   fits. A split is only stuck on the wrong number of parts, or one that doesn't fit.
 - A whole number is accepted exactly if it's written plainly or with commas in threes. For money, the
   proof passes over commas and `$`, so where those may stand is only tested: that `12,50` is refused,
-  and that `$1,200.5` and `1200` are accepted. Which dates are accepted is only tested too.
+  and that `$1,200.5` and `1200` are accepted. Which dashed dates are accepted is only tested too.
+- Text with a slash in it becomes a date exactly if there's an order and the text is a real day in that
+  order, and it becomes that day. An order changes how no other text is read, and with no order, source
+  text is read just as a put reads it.
 
 **Requests, in memory** (src/register.stet). A register is *sound* if every record fits its columns, and
 its new columns, once filled, hold the conversion of its latest edit and never a stale one. Corrections
@@ -118,7 +138,11 @@ are kept beside those, and each belongs to a record and fits the new columns.
 - At every stage, a put is accepted exactly if it has an id and its fields suit the visible columns,
   and a delete if the record exists. A put sets the fields that it names and no others, and a delete
   removes the record. Neither changes another record, and a refused request changes nothing.
-- Beginning, advancing, backfilling, correcting and rolling back change no record and no visible column.
+- Beginning, advancing, backfilling, correcting, giving a date order and rolling back change no record
+  and no visible column.
+- A date order is accepted exactly during a retype to date or a split with a date, and then holds for the
+  new columns that are already filled too. It never sets backfill back. A migration begins with none, no
+  other request changes it, and it has no effect on what a put or a correction accepts.
 - After backfill, either the switch happens or it names exactly the records that won't convert and
   aren't corrected, each with its problem. It keeps every record, gives it its correction or else converts
   the value in the column that was named, and leaves the other columns as they were.
@@ -140,8 +164,9 @@ are kept beside those, and each belongs to a record and fits the new columns.
 
 **Runs** (src/runner.stet, src/proofs/runner.stet)
 - From any stage, a new runner comes to an end: at the switch, ready for it with `--no-switch`, or
-  naming the stuck records. That holds whatever is put, deleted or corrected between its steps, if
-  those edits stop some time. It's proved of a loop in memory, and the command's own loop is only tested.
+  naming the stuck records. That holds whatever is put, deleted or corrected between its steps, and
+  whatever date orders are given, if those changes stop some time. It's proved of a loop in memory, and
+  the command's own loop is only tested.
 - A runner does nothing more once its migration has been switched or rolled back.
 - No command asks for a switch but `migrate step`, and `migrate run` without `--no-switch`.
 
@@ -169,9 +194,10 @@ been compacted since the copy was made.
   and under real kills (test/kills.py).
 - That acknowledged corrections last through compaction, kills and power cuts, and that a load is saved
   whole or not at all (src/faults.tests, test/kills.py).
+- That a change of date order is saved whole or not at all, and can race other commands (src/faults.tests).
 - That a changed, zeroed, shortened, older or missing log is reported, and a changed `awards.end`.
 - That a migration gives the same records and reviews as converting them all at once, against a plain
   model, in memory and through two stores that compact and restart (src/model.tests).
 - That folders from earlier versions can still be read (src/samples).
 - The command line, what's printed, CSV, and a million records through every command (test/large.sh,
-  test/large_review.sh).
+  test/large_review.sh, test/large_dates.sh).
