@@ -49,7 +49,8 @@ it stands, so that's also how to resume. `migrate step` takes one stage or batch
 | switched | have taken over | the new layout | refused |
 
 Nothing is rounded, trimmed or guessed. A value that doesn't convert holds off the switch until its
-record is edited, corrected or deleted, and `status` lists those records. Any column may be blank, and stays so.
+record is edited, corrected or deleted. `status` lists those that have been found so far, and
+`migrate review --stuck` lists them all. Any column may be blank, and stays so.
 
 | To | Converts | Doesn't |
 |-|-|-|
@@ -114,12 +115,14 @@ while `migrate dates` converts again the records that were already converted. Fo
 about 1.5 s and adds 20 MB to the log.
 
 ## What's proved, and what's tested
-`stet prove --list-claims` lists the claims. They're about calls that return, unless one says more.
+`stet prove --list-claims` lists the claims. They don't rule out a panic or a hang, unless one says so.
+That each command makes the right request, and prints the right answer, is only tested.
 
 **Conversions** (src/values.stet, src/plans.stet)
 - Each converted value has its column's type, and a retype never blanks a value. Text that becomes a
   number has the value that its sign, digits and point spell. Text and dashed dates are kept to the
   letter, and between whole numbers and money every cent is kept. An added column holds what its fill means.
+  That a date never becomes a number, or a number a date, is only tested.
 - A split's parts make up all of its source's text, and each column holds what its own part means.
 - Blanks and retypes to text always convert, and so does a number that's written as `list` would print
   it in the new column. Money converts to a whole number exactly if it has no cents, and back if it
@@ -127,9 +130,9 @@ about 1.5 s and adds 20 MB to the log.
 - A whole number is accepted exactly if it's written plainly or with commas in threes. For money, the
   proof passes over commas and `$`, so where those may stand is only tested: that `12,50` is refused,
   and that `$1,200.5` and `1200` are accepted. Which dashed dates are accepted is only tested too.
-- Text with a slash in it becomes a date exactly if there's an order and the text is a real day in that
-  order, and it becomes that day. An order changes how no other text is read, and with no order, source
-  text is read just as a put reads it.
+- Source text with a slash in it becomes a date exactly if there's an order and the text is a real day in
+  that order, and it becomes that day. An order only affects slash dates. With no order, source text is
+  read just as a put reads it.
 
 **Requests, in memory** (src/register.stet). A register is *sound* if every record fits its columns, and
 its new columns, once filled, hold the conversion of its latest edit and never a stale one. Corrections
@@ -140,9 +143,9 @@ are kept beside those, and each belongs to a record and fits the new columns.
   removes the record. Neither changes another record, and a refused request changes nothing.
 - Beginning, advancing, backfilling, correcting, giving a date order and rolling back change no record
   and no visible column.
-- A date order is accepted exactly during a retype to date or a split with a date, and then holds for the
-  new columns that are already filled too. It never sets backfill back. A migration begins with none, no
-  other request changes it, and it has no effect on what a put or a correction accepts.
+- A date order is accepted exactly during a retype to date or a split with a date. It also applies to the
+  records that are already converted, and backfill loses no progress. A migration begins with no order,
+  and only giving one changes that. An order has no effect on what a put or a correction accepts.
 - After backfill, either the switch happens or it names exactly the records that won't convert and
   aren't corrected, each with its problem. It keeps every record, gives it its correction or else converts
   the value in the column that was named, and leaves the other columns as they were.
@@ -158,16 +161,17 @@ are kept beside those, and each belongs to a record and fits the new columns.
 - No request leaves a correction on a record whose source value it changed.
 - A correction stays as it is until it's replaced or uncorrected, its source value changes, its record is
   deleted or its migration ends. Only `correct` makes one, and a new migration has none.
-- Of a load's asking rows, one becomes a correction only if its old cell is its record's source value,
-  and each of the rest is listed as out of date. Reading the file, which rows ask, which files are
+- A loaded row that asks for a correction only gets one if its old cell is its record's source value.
+  Otherwise it's listed as out of date. Reading the file, which rows ask, which files are
   refused, and that no edit comes between checking the rows and saving them, are only tested.
 
 **Runs** (src/runner.stet, src/proofs/runner.stet)
-- From any stage, a new runner comes to an end: at the switch, ready for it with `--no-switch`, or
+- From any stage, a run comes to an end: at the switch, ready for it with `--no-switch`, or
   naming the stuck records. That holds whatever is put, deleted or corrected between its steps, and
   whatever date orders are given, if those changes stop some time. It's proved of a loop in memory, and
   the command's own loop is only tested.
-- A runner does nothing more once its migration has been switched or rolled back.
+- A run does nothing more once its migration is recorded as switched or rolled back. That a rollback is
+  recorded, so that the run can't go on to switch the next migration, is only tested.
 - No command asks for a switch but `migrate step`, and `migrate run` without `--no-switch`.
 
 **The log** (src/store.stet, src/frames.stet)
@@ -178,10 +182,12 @@ are kept beside those, and each belongs to a record and fits the new columns.
 - A commit adds the entries that it has just performed. It only succeeds once they're synced and
   `awards.end` has been saved durably after them, and only the store changes files.
 - `awards.end` reads back as it was saved. A log that it names passes its check exactly if it reaches
-  the acknowledged end. A tail of nothing but zeros is always read as a torn end.
+  the acknowledged end. Zeros after the last whole transaction are read as a write that was cut short,
+  and the log still has to pass that check.
 - The proofs stop at the disk. That the lock keeps writers apart, that frames are added at the right
-  offset and acknowledged at it, and that the file then holds what was written, are only tested. So
-  is all of compaction but the form of its file, and that it checks the old log first.
+  offset and acknowledged at it, and that the file then holds what was written, are only tested.
+- Compaction checks the old log first, and the snapshot that it makes is well formed. The rest of
+  compaction is only tested.
 
 **Checked on every read:** the log's checksums, its salt and length against `awards.end`, and that
 file's own checksum. Saved conversions aren't worked out again, so a log that was forged with good

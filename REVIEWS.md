@@ -47,3 +47,9 @@ Each of these was seen. None breaks a written rule, but each could hurt a user.
   hit a file size limit. Power cuts weren't tried.
 - A million stuck slash dates. A run beside three writers took 18 s, no put took a second, and a change of
   order took 1.5 s. Also 1,000 columns (2,000 rows import in 3.4 s), and a 20 MB value.
+
+### What README.md calls proved
+In a scratch copy, these two slips left all 155 claims proved, so README.md now calls both rules only
+tested. The committed code has neither.
+- A rollback that isn't added to the history, so that a run could go on to switch the next migration.
+- A retype that turns every date into the whole number 0.
