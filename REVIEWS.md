@@ -53,3 +53,59 @@ In a scratch copy, these two slips left all 155 claims proved, so README.md now 
 tested. The committed code has neither.
 - A rollback that isn't added to the history, so that a run could go on to switch the next migration.
 - A retype that turns every date into the whole number 0.
+
+## 2027-01-06, second review, at e629d92
+No new bug. The one above, with `db/.`, is still there. This review looked where the first didn't, and
+didn't go through what README.md calls proved.
+
+### For the owner to decide
+Each of these was seen, and none breaks a written rule. The numbers go on from the list above. Cases 9
+to 13 can leave a wrong value or record, with exit code 0 and no warning.
+
+9. **A split can cut a single number in two.** Split on `,` into two amounts, `$1,200` becomes 1.00 and
+   200.00. Split on `-` into two whole numbers, as for `10-20`, `-50` becomes a blank and 50. Both switch.
+   Should a value that reads as one number hold off such a split?
+10. **A saved review doesn't bring corrections back after a rollback.** Correct `Food Bank` to a blank
+    first name and the last name `Food Bank`. Save a review, roll back, begin the same split and load the
+    review. The row says `corrected`, so it's passed over, and the switch gives `Food` and `Bank`. NOTES.md
+    says that work on a review outlasts a rollback. Should such a row be loaded, or named?
+11. **One stray space in a stuck row erases its value.** Loading `A1,Mary Jo Baker, ,,stuck` counts as a
+    correction, and after the switch the name is a space and a blank. NOTES.md allows it. Should a row
+    whose new cells are only spaces have to be marked `set`?
+12. **A write that was meant for the old layout is accepted if a split reuses its source's name.** Save a
+    `list`, split `name` into `name` and `last` on a space, switch, and import the saved file. `Ann Lee`
+    now has the name `Ann Lee` and the last name `Lee`. Should a split have to use new names?
+13. **Two CSV files that are joined import the second header as a record.** With only text columns,
+    `cat 1.csv 2.csv | awards db import -` adds a record whose id is `id`. Should a row that repeats the
+    header be refused?
+14. **Repeating a killed `migrate run` can switch a colleague's migration.** The run is killed just after
+    it saves its switch. A colleague begins the next migration, meaning to review it. The repeated run
+    switches that one, past rollback, though NOTES.md says that a run can be repeated after a kill. Should
+    `run`, `step` and `rollback` take a migration's number?
+15. **A suspended run can stop everyone, readers too.** Stopped as by Ctrl-Z, a run held the lock in 9 of
+    40 tries. A `get` was still waiting after 30 s. Its message doesn't say which process has the lock,
+    and speaks of WASI. Should a command give up after a while?
+16. **A backup that's copied during a write may be called damaged.** Copy `awards.log`, put a record, and
+    copy `awards.end`. The copy exits with 3 until its `awards.end` is deleted. It takes a slow copy, since
+    40 by `cp` during a run were all good. This goes with case 7.
+17. **Each finished migration slows every command until `compact`.** With a million records, `get` took
+    0.4 s at first, 1.2 s after one migration, and 6.7 s and 1 GB after eight. After `compact` it took
+    0.6 s. README.md only gives 0.5 s. Should it say to compact after a switch?
+
+### What was tried, on the built program
+- Power cuts, modeled from the real system calls. In 324 pairs of a killed command and the one after it,
+  all 3,175 states that the model could leave on the disk opened, kept what was acknowledged, and took
+  another edit. No real power was cut.
+- A kill or an error at each file system call of nine commands, about 6,900 cases. Each change was whole or
+  absent, and exit code 0 always meant saved. Three cases hung, all with `poll` made to fail forever,
+  which no disk does. A later write and `compact` left no stray file.
+- 400 random sessions that began on one of four earlier versions, and went on with this one, 240 of them
+  from mid-migration. Every output and exit code agreed with a session on this version alone.
+- Every Unicode character through `put`, `import`, `list`, a review and a load. All were kept, except that
+  a command line refuses the 128 private-use characters from U+10FE80 as "isn't UTF-8". `import` takes them.
+- Ids and options that look like flags or commands, 23 odd folder names, a register inside another, and
+  imports from links, named pipes and streams that don't block. Five signals during an import and a run.
+- Four `init`s at once. With a million records, a writer beside four runs, `--pause 0` or repeated
+  compactions. No edit was lost, and no put took 3 s.
+- Very wide sheets. A million blank cells import in 0.8 s as 200 columns, 5 s as 2,000 and 22 s as 8,000.
+- Not tried: a folder that several users share, or one on a network disk.
