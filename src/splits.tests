@@ -1,0 +1,81 @@
+// Splits of values that read as one number, through the real main.
+import server/scenarios { CommandResult, run_command, write_file }
+import ./helpers { awards, output }
+import ./main as tool
+
+fn stuck_line(id: Str, text: Str) -> Text {
+  "record {id} won't convert: \"{text}\" reads as one number\n"
+}
+
+test "one number holds off a split until it's edited or corrected" with scenarios {
+  (text, separator, kind) = each(("$1,200", ",", "money"), ("-50", "-", "integer"))
+  scenarios.run(tool.main, autostart: false, () => {
+    _ = output("init both:text")
+    _ = output("put A1 'both={text}'")
+    _ = output("migrate split both a:{kind} b:{kind} --on {separator}")
+    outcome = awards("migrate run")
+    expect outcome.exit_code == 4
+    expect outcome.stderr
+      == "awards: {stuck_line("A1", text)}awards: the switch is held off by 1 record\n"
+    expect awards("put A2 'both={text}'")
+      == CommandResult { stderr: "awards: saved, but {stuck_line("A2", text)}" }
+    _ = output("put A1 both=10{separator}20")
+    _ = output("migrate correct A2 a=1 b=200")
+    expect output("migrate run") == "switched\n"
+    expect output("list").replace(".00", "") == "id,a,b\nA1,10,20\nA2,1,200\n"
+  })
+}
+
+// The last version that cut numbers wrote these. It switched a split that cut A1's -50, and left
+// another ready to switch.
+const cutting_log: [u8] = embed "samples/cutting.log"
+const cutting_end: [u8] = embed "samples/cutting.end"
+
+test "a split that an earlier version backfilled is held off, and one that it switched stays"
+    with scenarios {
+  scenarios.run(tool.main, autostart: false, () => {
+    write_file("db/awards.log", cutting_log)
+    write_file("db/awards.end", cutting_end)
+    if each(false, true) { _ = output("compact") }
+    expect output("list") == """
+      id,low,high,costs
+      A1,,50,"$1,200"
+      A2,10,20,"500,250"
+      A3,,,"1200,800"
+      A4,,,75
+
+      """
+
+    expect output("migrate review") == """
+      id,old:costs,new:direct,new:indirect,result
+      A1,"$1,200",,,stuck
+      A2,"500,250",,,stuck
+      A3,"1200,800",1200.00,800.00,converts
+      A4,75,75.00,0.00,corrected
+
+      """
+
+    (first, second) = (stuck_line("A1", "$1,200"), stuck_line("A2", "500,250"))
+    expect output("status").ends_with("progress: 4 of 4 records\n{first}{second}")
+    for command in ["run", "run --no-switch", "step"] {
+      expect awards("migrate {command}") == CommandResult {
+        exit_code: 4,
+        stderr: "awards: {first}awards: {second}awards: the switch is held off by 2 records\n",
+      }
+    }
+
+    _ = output("migrate uncorrect A4")
+    expect output("status").ends_with(stuck_line("A4", "75"))
+    _ = output("delete A4")
+    _ = output("put A1 costs=1200,0")
+    _ = output("migrate correct A2 direct=500 indirect=250")
+    expect output("migrate run") == "switched\n"
+    expect output("list") == """
+      id,low,high,direct,indirect
+      A1,,50,1200.00,0.00
+      A2,10,20,500.00,250.00
+      A3,,,1200.00,800.00
+
+      """
+  })
+}
