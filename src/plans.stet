@@ -45,6 +45,14 @@ pub spec fn is_split_of(cells: [Value], text: [u8], separator: [u8], order: Date
     and every at in 0..cells.size { cells[at].is_meant_by_source(parts[at], order) }
 }
 
+// A split on "," or "-" has made other numbers out of what a put would take as one number.
+pub spec fn Plan.has_cut_number(self, value: Value, cells: [Value]) -> Bool {
+  self is :split(_, separator, _)
+    and (separator == "," or separator == "-")
+    and (any kind: Kind { kind.read(value.spelling()) is some(:integer(_) | :money(_)) })
+    and any cell in cells { cell is :integer(_) | :money(_) }
+}
+
 // `value` is what a record has in the source column, and is empty if there's no such column.
 pub fn Plan.convert(self, value: Value, order: DateOrder?) -> Draft {
   // Each new column gets one value of its own kind.
@@ -77,6 +85,9 @@ pub fn Plan.convert(self, value: Value, order: DateOrder?) -> Draft {
   claim if self is :split(_, separator, _) and result is :converted(cells) {
     is_split_of(cells, value.spelling(), separator, order)
   }
+
+  // It never cuts a number at its own commas or minus sign.
+  claim if result is :converted(cells) { not @has_cut_number(value, cells) }
 
   // Blanks always convert, and so does anything that's retyped to text.
   claim if value is :empty and self is not :add(_, _) { result is :converted(_) }

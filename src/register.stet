@@ -325,6 +325,20 @@ pub fn Register.perform(edit self, request: Request) -> Entry {
     }
   }
 
+  // Only a correction can make other numbers out of one. This doesn't suppose that the drafts are
+  // current, so it holds whichever version's rules made them.
+  claim if request is :switch and succeeds {
+    old @migration is some(migration) and every id, cells in old @records {
+      migration.new_cells(id) is some(new)
+        and @records.get(id) is some(now)
+        and migration.is_splice(now, cells, new)
+        and if fits(new, migration.plan.new_columns())
+            and cells.get(migration.start) is some(value) {
+              migration.corrections.has(id) or not migration.plan.has_cut_number(value, new)
+            }
+    }
+  }
+
   // At every stage, any record can be corrected, and it gets the values that were given.
   claim if request is :correct(id, fields) {
     succeeds
