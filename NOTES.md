@@ -18,6 +18,10 @@ There are none.
 10. A slash date is never guessed at. Without an order, or if it isn't a real day in that order, it
     doesn't convert.
 11. A migration that's given no order behaves exactly as it would if there were no `migrate dates`.
+12. A split on `,` or `-` never turns a value that reads as one number into other numbers, unless I
+    correct it by hand.
+13. Existing folders still open with exactly the records they had, even where such a split has already
+    switched.
 
 ## Other rules
 ### Settled by the owner
@@ -80,6 +84,8 @@ There are none.
 - `--fill` goes to every record that exists at the switch. It isn't a default for later ones.
 - A conversion keeps the value and not its spelling, so `$1,200.5` becomes `1200.50`.
 - A split works on a value as `list` prints it.
+- Where the rule on one number applies, it's the reason that's given, even for a value such as `75`, which
+  also has the wrong number of parts.
 - `list` prints values exactly, in byte order of id. `get` and `status` replace control characters.
 - Old and deleted values stay in the log until `compact`, which holds other commands up while it writes.
 - A write compacts the log first if the one before it was cut short between saving and being

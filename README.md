@@ -58,7 +58,19 @@ record is edited, corrected or deleted. `status` lists those that have been foun
 | `integer` (64 bits) | `1200`, `-1,200`, money with no cents | `007`, `1,20`, `12.50` |
 | `money` | `1200`, `1200.5`, `$1,200.50`, an integer that fits | `1.005`, `12,50`, `€5` |
 | `date` | `2027-03-04`, and `3/4/2027` if an order is set | `3/4/2027` with no order, `3/4/27`, `2027-02-29` |
-| a split | exactly one part for each new column, each of its column's type | more parts, or fewer |
+| a split | exactly one part for each new column, each of its column's type | more parts, or fewer, or one number (see below) |
+
+If a split's separator is exactly `,` or `-`, and any new column is `integer` or `money`, a value that `put`
+would accept whole as an integer or an amount is stuck, because it *reads as one number*. So `$1,200`,
+`500,250` and `-50` are stuck, while `1200,800`, `10-20` and blanks convert. If you did mean two numbers,
+correct the record. The rule also holds for a split that an earlier version began or backfilled.
+
+It has limits, so review a split before you switch it. It doesn't cover:
+- Any other separator. On `.`, `1200.50` gives 1200 and 50.
+- A split with no number among its new columns. Into two texts, `$1,200` gives `$1` and `200`.
+- A number that `put` refuses, such as `12,50` or `€1,200`, or one with a space before or after it.
+- A number that's only part of a value. Into three columns, `Lee,1,200` gives `Lee`, 1 and 200.
+- A split that has already switched. Its records stay as they are.
 
 ## Dates with slashes
 At any stage of a retype to date, or of a split with a date among its new columns, you can say how the
@@ -126,7 +138,8 @@ That each command makes the right request, and prints the right answer, is only 
 - A split's parts make up all of its source's text, and each column holds what its own part means.
 - Blanks and retypes to text always convert, and so does a number that's written as `list` would print
   it in the new column. Money converts to a whole number exactly if it has no cents, and back if it
-  fits. A split is only stuck on the wrong number of parts, or one that doesn't fit.
+  fits. A split is only stuck on the wrong number of parts, one that doesn't fit, or the rule on one number.
+- A split on `,` or `-` never makes a number out of a value that a put would accept whole as one.
 - A whole number is accepted exactly if it's written plainly or with commas in threes. For money, the
   proof passes over commas and `$`, so where those may stand is only tested: that `12,50` is refused,
   and that `$1,200.5` and `1200` are accepted. Which dashed dates are accepted is only tested too.
@@ -135,8 +148,9 @@ That each command makes the right request, and prints the right answer, is only 
   read just as a put reads it.
 
 **Requests, in memory** (src/register.stet). A register is *sound* if every record fits its columns, and
-its new columns, once filled, hold the conversion of its latest edit and never a stale one. Corrections
-are kept beside those, and each belongs to a record and fits the new columns.
+its new columns, once filled, hold the conversion of its latest edit and never a stale one, unless the rule
+on one number has it stuck whatever they hold. Corrections are kept beside those, and each belongs to a
+record and fits the new columns.
 - A new register is sound, every request keeps it so, and none makes a sound one panic.
 - At every stage, a put is accepted exactly if it has an id and its fields suit the visible columns,
   and a delete if the record exists. A put sets the fields that it names and no others, and a delete
@@ -149,6 +163,8 @@ are kept beside those, and each belongs to a record and fits the new columns.
 - After backfill, either the switch happens or it names exactly the records that won't convert and
   aren't corrected, each with its problem. It keeps every record, gives it its correction or else converts
   the value in the column that was named, and leaves the other columns as they were.
+- No switch of a split on `,` or `-` makes other numbers out of one, except by a correction. That holds
+  whichever version's rules did the backfill.
 - Rollback is accepted exactly while a migration is under way, and the switch ends that.
 - No register is made, and no plan begins, that would give two columns one name. Which other plans
   may begin is only tested.

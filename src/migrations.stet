@@ -1,6 +1,6 @@
 // A migration that's under way.
 import ./columns as layout { Column }
-import ./plans { Draft, Plan }
+import ./plans { Draft, Plan, Problem }
 import ./refusals { Refusal }
 import ./values { DateOrder, Value }
 
@@ -85,9 +85,23 @@ pub fn Migration.new_cells(self, id: Str) -> [Value]? {
   if @drafts.get(id) is some(:converted(new)) { new } else { none }
 }
 
+// Why a record that has a draft won't convert. An earlier version may have saved a draft that cuts
+// a number, so that rule goes by the source value. Such a draft is left as it is, since the log may
+// go on to a switch that used it.
+pub fn Migration.found_problem(self, id: Str, cells: [Value]) -> Problem? {
+  draft = try @drafts.get(id)
+  if @would_cut_number(cells) { return :one_number(cells[@start].spelling()) }
+  if draft is :stuck(problem) { problem } else { none }
+}
+
+pub fn Migration.would_cut_number(self, cells: [Value]) -> Bool {
+  cells.get(@start) is some(source) and @plan.would_cut_number(source)
+}
+
 // A saved draft is what the switch will use, so a record is only converted here if it has none yet.
 pub fn Migration.preview(self, id: Str, cells: [Value]) -> Preview {
   if @corrections.get(id) is some(new) { return :corrected(new) }
+  if @found_problem(id, cells) is not none { return :stuck }
   match @drafts.get(id) else @draft_for(cells) {
     :converted(new) => :converts(new)
     :stuck(_) => :stuck

@@ -19,14 +19,22 @@ table Word | text: Str {
   cents    | "7.50"
   pair     | "7 x"
   triple   | "x x x"
+  grouped  | "7,800"
+  listed   | "7,8"
   dashed   | "2027-03-04"
   slashed  | "3/4/2027"
   late     | "13/4/2027"
   dated    | "3/4/2027 x"
 }
 
+table Cut | separator: Str | first_kind: Kind {
+  number  | " "            | :integer
+  date    | " "            | :date
+  comma   | ","            | :integer
+}
+
 // Every plan is about the column "a".
-type Change = add | retype(Kind) | split(has_date: Bool)
+type Change = add | retype(Kind) | split(Cut)
 
 type Step =
   | put(Id, is_source: Bool, Word)
@@ -40,17 +48,13 @@ type Step =
   | uncorrect(Id)
   | order_dates(DateOrder)
 
-fn first_kind(has_date: Bool) -> Kind {
-  if has_date { :date } else { :integer }
-}
-
 fn plan_for(change: Change) -> Plan {
   match change {
     :add => :add(Column { name: "added", kind: :money }, "8")
     :retype(kind) => :retype(Column { name: "a", kind })
-    :split(has_date) => {
-      first = Column { name: "a", kind: first_kind(has_date) }
-      :split("a", " ", [first, Column { name: "rest", kind: :text }])
+    :split(cut) => {
+      first = Column { name: "a", kind: cut.first_kind }
+      :split("a", cut.separator, [first, Column { name: "rest", kind: :text }])
     }
   }
 }
@@ -80,6 +84,8 @@ fn fitted(kind: Kind, text: Str) -> Text? {
   if text == "" or kind is :text { return text }
   match (kind, text) {
     (:integer, "7" | "8") | (:money, "7.00" | "7.50" | "8.00") => text
+    (:integer, "7,800" | "7800") => "7800"
+    (:money, "7,800" | "7800" | "7800.00") => "7800.00"
     (:money, "7" | "8") => "{text}.00"
     (:date, "2027-03-04" | "2027-04-03" | "2027-04-13") => text
     else => none
@@ -142,7 +148,7 @@ fn Model.follow(edit self, step: Step) -> Bool {
     :correct(id, word, names_rest) => {
       kind = match (@change, names_rest) {
         (some(:retype(new)), false) => new
-        (some(:split(has_date)), true) => first_kind(has_date)
+        (some(:split(cut)), true) => cut.first_kind
         else => return false
       }
 
@@ -153,7 +159,7 @@ fn Model.follow(edit self, step: Step) -> Bool {
     }
     :uncorrect(id) => return @change is not none and @corrections.swap_remove(id.name) is not none
     :order_dates(order) => {
-      if @change is not some(:retype(:date) | :split(true)) { return false }
+      if @change is not some(:retype(:date) | :split(:date)) { return false }
       @order = order
     }
   }
@@ -169,7 +175,10 @@ fn Model.switched_row(self, id: Str, change: Change) -> Row? {
   row
 }
 
-// None of the texts here needs quotes.
+fn quoted(text: Str) -> Text {
+  if text.has(',') { "\"{text}\"" } else { text }
+}
+
 fn Model.review(self) -> Text? {
   change = try @change
   if change is :add { return none }
@@ -185,8 +194,8 @@ fn Model.review(self) -> Text? {
       "converts"
     }
 
-    new = names.map(name => row?.get(name) else "")
-    text.add("{id},{@rows[id]["a"]},{new.join(",")},{result}\n")
+    new = names.map(name => quoted(row?.get(name) else ""))
+    text.add("{id},{quoted(@rows[id]["a"])},{new.join(",")},{result}\n")
   }
 
   text
@@ -209,7 +218,7 @@ fn Model.switch(edit self) -> Bool {
   match change {
     :add => @kinds["added"] = :money
     :retype(kind) => @kinds["a"] = kind
-    :split(has_date) => (@kinds["a"], @kinds["rest"]) = (first_kind(has_date), :text)
+    :split(cut) => (@kinds["a"], @kinds["rest"]) = (cut.first_kind, :text)
   }
 
   (@rows, @change) = (rows, none)
@@ -223,8 +232,10 @@ fn converted(take row: Row, was: Kind, change: Change, order: DateOrder?) -> Row
     :retype(:integer) if was is :money => row["a"] = try fitted(:integer, text.trim_suffix(".00"))
     :retype(kind) => row["a"] = try fitted_source(kind, text, order)
     :split(_) if text == "" => row["rest"] = ""
-    :split(false) if text == "7 x" => (row["a"], row["rest"]) = ("7", "x")
-    :split(true) if text == "3/4/2027 x" => {
+    :split(:number) if text == "7 x" => (row["a"], row["rest"]) = ("7", "x")
+    // "7,800" has two parts that fit as well, but it reads as one number.
+    :split(:comma) if text == "7,8" => (row["a"], row["rest"]) = ("7", "8")
+    :split(:date) if text == "3/4/2027 x" => {
       (row["a"], row["rest"]) = (try fitted_source(:date, "3/4/2027", order), "x")
     }
     :split(_) => return none
@@ -268,7 +279,7 @@ fn steps_of(move: Move) -> List<Step> {
       [:put(id, true, source), :begin(change), :correct(id, word, change is :split(_))]
     }
     :reorder(id, is_split, order) => {
-      change: Change = if is_split { :split(true) } else { :retype(:date) }
+      change: Change = if is_split { :split(:date) } else { :retype(:date) }
       source: Word = if is_split { :dated } else { :slashed }
       [:begin(change), :advance, :put(id, true, source), :order_dates(order)]
     }

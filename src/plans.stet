@@ -10,7 +10,10 @@ pub type Plan =
 // What a record's new columns will hold, or why they can't be filled.
 pub type Draft = converted(List<Value>) | stuck(Problem)
 
-pub type Problem = misfit(text: Text, Kind) | wrong_parts(text: Text, found: Size, wanted: Size)
+pub type Problem =
+  | misfit(text: Text, Kind)
+  | wrong_parts(text: Text, found: Size, wanted: Size)
+  | one_number(text: Text)
 
 // The name of the column that the new ones replace.
 pub fn Plan.source(self) -> Str? {
@@ -45,11 +48,24 @@ pub spec fn is_split_of(cells: [Value], text: [u8], separator: [u8], order: Date
     and every at in 0..cells.size { cells[at].is_meant_by_source(parts[at], order) }
 }
 
-// A split on "," or "-" has made other numbers out of what a put would take as one number.
+// The text has the wrong number of parts, or one that doesn't fit its column.
+pub spec fn has_bad_parts(text: Str, separator: Str, into: [Column], order: DateOrder?) -> Bool {
+  pieces = text.split_text(separator)
+  text.size > 0
+    and (pieces.size != into.size
+      or any at in 0..into.size { into[at].kind.read_source(pieces[at], order) is none })
+}
+
+// A put would accept all of it as a whole number or an amount.
+pub spec fn is_one_number(value: Value) -> Bool {
+  any kind: Kind { kind.read(value.spelling()) is some(:integer(_) | :money(_)) }
+}
+
+// A split on "," or "-" has made other numbers out of one.
 pub spec fn Plan.has_cut_number(self, value: Value, cells: [Value]) -> Bool {
   self is :split(_, separator, _)
     and (separator == "," or separator == "-")
-    and (any kind: Kind { kind.read(value.spelling()) is some(:integer(_) | :money(_)) })
+    and is_one_number(value)
     and any cell in cells { cell is :integer(_) | :money(_) }
 }
 
@@ -89,6 +105,19 @@ pub fn Plan.convert(self, value: Value, order: DateOrder?) -> Draft {
   // It never cuts a number at its own commas or minus sign.
   claim if result is :converted(cells) { not @has_cut_number(value, cells) }
 
+  // A split is only stuck on one number that it might cut, on the wrong number of parts, or on a
+  // part that doesn't fit its column.
+  claim if self is :split(_, separator, into) and result is :stuck(problem) {
+    text = value.spelling()
+    if problem is :one_number(_) {
+      (separator == "," or separator == "-")
+        and is_one_number(value)
+        and any column in into { column.kind is :integer | :money }
+    } else {
+      has_bad_parts(text, separator, into, order)
+    }
+  }
+
   // Blanks always convert, and so does anything that's retyped to text.
   claim if value is :empty and self is not :add(_, _) { result is :converted(_) }
   claim if self is :retype(column) and column.kind is :text { result is :converted(_) }
@@ -113,11 +142,20 @@ pub fn Plan.convert(self, value: Value, order: DateOrder?) -> Draft {
     if words.has('/') { order is some(given) and is_slash_date(words, date, given) }
   }
 
+  if @would_cut_number(value) { return :stuck(:one_number(value.spelling())) }
   match self {
     :add(column, fill) => one_cell(column.kind.read(fill), fill, column.kind)
     :retype(column) => one_cell(retyped(value, column.kind, order), value.spelling(), column.kind)
     :split(_, separator, into) => split(value.spelling(), separator, into, order)
   }
+}
+
+// Numbers are written with commas and a minus sign, so "500,250" may be one amount or two.
+pub fn Plan.would_cut_number(self, value: Value) -> Bool {
+  :split(_, "," | "-", into) = self else return false
+  if value is :empty or not into.any(column => column.kind is :integer | :money) { return false }
+  text = value.spelling()
+  Kind.integer.read(text) is not none or Kind.money.read(text) is not none
 }
 
 fn one_cell(value: Value?, text: Str, kind: Kind) -> Draft {
@@ -144,12 +182,8 @@ fn split(text: Str, separator: Str, into: [Column], order: DateOrder?) -> Draft 
 
   claim if result is :converted(cells) { is_split_of(cells, text, separator, order) }
 
-  // It's only stuck if it has the wrong number of parts, or one that doesn't fit its column.
-  claim if result is :stuck(_) {
-    pieces = text.split_text(separator)
-    text.size > 0
-      and (pieces.size != into.size
-        or any at in 0..into.size { into[at].kind.read_source(pieces[at], order) is none })
+  claim if result is :stuck(problem) {
+    problem is not :one_number(_) and has_bad_parts(text, separator, into, order)
   }
 
   if text.is_empty() { return :converted(List.filled(into.size, Value.empty)) }
@@ -182,5 +216,6 @@ pub fn Problem.message(self) -> Text {
     :wrong_parts(text, found, wanted) => {
       "\"{text}\" has {found.with_noun("part", "parts")}, not {wanted}"
     }
+    :one_number(text) => "\"{text}\" reads as one number"
   }
 }

@@ -44,6 +44,44 @@ test "a split needs one fitting part for each column" {
   expect split_outcome("Lee, Ann", :date) == `"Ann" isn't a date such as 2027-03-04`
 }
 
+fn split_on(separator: Words, text: Str, kinds: [Kind]) -> Text {
+  outcome(:split("both", separator, kinds.map(kind => Column { name: "part", kind })), :text, text)
+}
+
+test "one number is stuck in a split on a comma or a dash that makes a number" {
+  text = each("$1,200", "500,250", "-50", "-$1,200.5", "1,200,000", "75", "-9223372036854775808")
+  (number, other) = (each(Kind.integer, Kind.money), each(Kind.all))
+  for kinds in [[number, other], [other, number]] {
+    expect split_on(",", text, kinds) == "\"{text}\" reads as one number"
+    expect split_on("-", text, kinds) == "\"{text}\" reads as one number"
+  }
+}
+
+test "so is any number, however it's held" (number: Int, amount: Dollars, is_dash: Bool) {
+  into = List.filled(2, Column { name: "part", kind: :money })
+  plan = Plan.split("both", if is_dash { "-" } else { "," }, into)
+  numbers: List<Value> = [
+    :integer(number),
+    :money(amount),
+    :text(number.with_commas()),
+    :text("${amount.text().with_commas()}"),
+  ]
+  for value in numbers {
+    expect plan.convert(value, none) == :stuck(:one_number(value.spelling()))
+  }
+}
+
+test "other values, separators and columns still split" {
+  expect split_on(",", "1200,800", [:money, :money]) == "1200.00|800.00"
+  expect split_on("-", "10-20", [:integer, :integer]) == "10|20"
+  expect split_on(",", "", [:integer, :money]) == "|"
+  expect split_on(",", "12,50", [:integer, :integer]) == "12|50"
+  expect split_on(",", "€1,200", [:text, :integer]) == "€1|200"
+  expect split_on(",", "Lee,1,200", [:text, :integer, :integer]) == "Lee|1|200"
+  expect split_on(",", "$1,200", [:text, :text]) == "$1|200"
+  expect split_on("-$", "-$50", [:integer, :integer]) == "|50"
+}
+
 test "an order applies to a retype to date, and to each part that goes to a date column" {
   (date, note) = (Column { name: "on", kind: :date }, Column { name: "note", kind: :text })
   expect outcome(:retype(date), :text, "3/4/2027", :mdy) == "2027-03-04"

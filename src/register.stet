@@ -51,12 +51,14 @@ pub type Entry =
   | uncorrect(id: Text)
   | order_dates(DateOrder, drafts: Map<Text, Draft>)  // These replace all of the drafts.
 
-// No draft is stale: each is the conversion of what its record holds now.
+// No draft is stale: each is the conversion of what its record holds now. The exception is a number
+// that an earlier version may have cut, whose record is stuck whatever its draft says.
 pub spec fn Register.drafts_are_current(self) -> Bool {
   migration = @migration else return true
   (migration.stage is not :hidden or migration.drafts.is_empty())
     and every id, draft in migration.drafts {
-      @records.get(id) is some(cells) and draft == migration.draft_for(cells)
+      @records.get(id) is some(cells)
+        and (draft == migration.draft_for(cells) or migration.would_cut_number(cells))
     }
 }
 
@@ -187,7 +189,8 @@ pub fn Register.stuck_record(self, id: Str) -> StuckRecord? {
 
   migration = try @migration
   if @is_corrected(id) { return none }
-  if migration.drafts.get(id) is some(:stuck(problem)) { StuckRecord { id, problem } } else { none }
+  problem = try migration.found_problem(id, try @records.get(id))
+  StuckRecord { id, problem }
 }
 
 // In order of id.
@@ -284,9 +287,9 @@ pub fn Register.perform(edit self, request: Request) -> Entry {
   claim if request is :switch
       and old @migration is some(migration)
       and migration.stage is :backfilling {
-    if (old self).drafts_are_current() and every id, _ in old @records {
-      migration.drafts.get(id) is some(draft)
-        and (draft is :converted(_) or migration.corrections.has(id))
+    if (old self).drafts_are_current() and every id, cells in old @records {
+      migration.drafts.has(id)
+        and (migration.draft_for(cells) is :converted(_) or migration.corrections.has(id))
     } {
       succeeds
     }
@@ -541,9 +544,10 @@ pub fn Register.check_ready(self) {
   migration = @under_way()
   if migration.stage is not :backfilling { fail Refusal.out_of_order }
   if @records.any((id, _) => @needs_backfill(id)) { fail Refusal.out_of_order }
-  if migration.drafts.any((id, draft) => draft is :stuck(_) and not migration.corrections.has(id)) {
-    fail Refusal.held_off(@stuck_records())
-  }
+  is_held_off = @records.any(
+    (id, cells) => migration.found_problem(id, cells) is not none and not @is_corrected(id)
+  )
+  if is_held_off { fail Refusal.held_off(@stuck_records()) }
 }
 
 // What a write of these cells puts in the new columns, once writes are mirrored.

@@ -121,6 +121,15 @@ fn Replica.catch_up(edit self, tail: [u8]) {
   scan = frames.scan(tail, @end)
   @replay(scan.frames)
   @end = scan.end
+  prove every commits: List<Commit> {
+    if (old @register).is_sound() and after_commits(old @register, commits) == @register {
+      @register.is_sound()
+    }
+  } by {
+    if after_commits(old @register, commits) is some(latest) and latest == @register {
+      equal_registers_are_alike(latest, @register)
+    }
+  }
 }
 
 fn Replica.check_reaches(self, acknowledged: Acknowledged) {
