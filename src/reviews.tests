@@ -380,3 +380,26 @@ test "a file whose header isn't this review's is refused" with scenarios {
     expect load_text("") == refusal("the file can't be loaded: it has no column id")
   })
 }
+
+fn differs(id: Str) -> Text {
+  fault = "its new cells aren't what a review shows now"
+  "awards: record {id} was passed over, but {fault}: to use them, mark its row set\n"
+}
+
+test "a saved review names the corrections that a rollback dropped" with scenarios {
+  with_split(0, () => {
+    _ = output("put A1 'pi=Food Bank'")
+    _ = output("migrate correct A1 first= 'last=Food Bank'")
+    saved = output("migrate review")
+    _ = output("migrate rollback")
+    _ = output("migrate split pi first:text last:text --on ' '")
+    expect load_text(saved) == CommandResult {
+      stdout: "corrected 0, passed over 3, out of date 0\n",
+      stderr: differs("A1"),
+    }
+
+    expect row_of("A1") == "A1,Food Bank,Food,Bank,converts"
+    expect load_text(saved.replace("corrected", "set")).stderr == ""
+    expect output("migrate review") == saved
+  })
+}
