@@ -403,3 +403,50 @@ test "a saved review names the corrections that a rollback dropped" with scenari
     expect output("migrate review") == saved
   })
 }
+
+// Source values for a split into text and money.
+table Source | text: Str {
+  blank      | ""
+  whole      | "fee;5"
+  no_amount  | "fee;"
+  stuck      | "TBD"
+}
+
+// A row's two new cells.
+table NewCells | text: Str {
+  blank        | ","
+  whole        | "fee,5.00"
+  respelled    | "fee,$5"
+  no_amount    | "fee,"
+  other_text   | "fee ,5.00"
+  other_amount | "fee,5.01"
+  misfit       | "fee,five"
+}
+
+test "a row that's passed over is named exactly if it's current, and marking it set would matter" (
+  source: Source,
+  is_current: Bool,
+  correction: NewCells?,
+  new: NewCells,
+  says_converts: Bool,
+) with scenarios {
+  scenarios.run(tool.main, autostart: false, () => {
+    _ = output("init cost:text")
+    _ = output("put A1 'cost={source.text}'")
+    _ = output("migrate split cost item:text amount:money --on ';'")
+    start = "id,old:cost,new:item,new:amount,result\nA1,{source.text}"
+    if correction is some(cells) { _ = load_text("{start},{cells.text},set\n") }
+
+    (files, shown) = (saved_files(), output("migrate review"))
+    sheet = "{start}{if is_current { "" } else { "0" }},{new.text}"
+    outcome = load_text("{sheet},{if says_converts { "converts" } else { "corrected" }}\n")
+    expect saved_files() == files
+
+    matters = load_text("{sheet},set\n").exit_code == 1
+      or output("migrate review").cut_last(',').0 != shown.cut_last(',').0
+    expect outcome == CommandResult {
+      stdout: "corrected 0, passed over 1, out of date 0\n",
+      stderr: if is_current and matters { differs("A1") } else { "" },
+    }
+  })
+}
