@@ -54,6 +54,8 @@ There are none.
 - A delete drops the record's correction, and a rollback drops them all, without naming any.
 - A loaded row asks for a correction if its result is `set`, or `stuck` with a new cell filled in, even
   by a space. It's out of date if its record is gone, or its old cell isn't what `list` would print now.
+- A `converts` or `corrected` row that's out of date is passed over without being named. So is one whose
+  new cells are all empty while its record is stuck, since that's what a review shows.
 - A load is refused whole if its header isn't the review's, in the same order, a row is malformed or has
   no id, an id appears twice, a result is unknown, or an asking row has a value that doesn't fit, even
   if that row is out of date.

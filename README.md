@@ -111,6 +111,10 @@ awards db migrate correct A2 'first=Mary Jo' last=Baker    # or one record at a 
 awards db migrate uncorrect A3
 ```
 
+`load` names a `converts` or `corrected` row whose old cell is current, but whose new cells aren't what a
+review would show now. Another spelling of the same value is no difference, and a value that doesn't fit is
+one. The row is still passed over. So to restore your corrections after a rollback, mark their rows `set`.
+
 A correction is for the source value that its record has when it's made. `load` skips and names a row
 whose record has since gone or has another source value, and an edit that changes that value later drops
 the correction and says so. NOTES.md has the rules in full.

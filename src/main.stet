@@ -139,6 +139,7 @@ fn load_review(folder: Path, file: [u8]) {
 
   load = loaded else panic("a commit that succeeds has chosen its requests")
   for id in load.out_of_date { warn(reports.out_of_date_line(id, opened.register())) }
+  for id in load.passed_over.differing { warn(reports.differing_line(id)) }
   print_line(reports.load_line(load))
 }
 

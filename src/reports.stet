@@ -73,10 +73,16 @@ pub fn out_of_date_line(id: Str, register: Register) -> Text {
   "record {id} was skipped as out of date: {reason}"
 }
 
+pub fn differing_line(id: Str) -> Text {
+  fault = "its new cells aren't what a review shows now"
+  "record {id} was passed over, but {fault}: to use them, mark its row set"
+}
+
 pub fn load_line(load: Load) -> Text {
   corrected = load.requests.size.with_commas()
+  passed_over = load.passed_over.count.with_commas()
   out_of_date = load.out_of_date.size.with_commas()
-  "corrected {corrected}, passed over {load.passed_over.with_commas()}, out of date {out_of_date}"
+  "corrected {corrected}, passed over {passed_over}, out of date {out_of_date}"
 }
 
 // Describes a step that has just led to this register.

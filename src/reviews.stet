@@ -56,13 +56,18 @@ pub fn review(register: Register, only_stuck: Bool) -> Text {
 // A row that asks for a correction, with the source value that its author saw.
 data Ask { id: Text, source: Text, fields: List<Field> }
 
+// The rows that ask for nothing. Those in `differing` may have been meant to.
+pub data PassedOver { count: Size = 0, differing: List<Text> = [] }
+
 // What a file comes to. Each of its rows is in one of the three.
-pub data Load { requests: List<Request>, passed_over: Size, out_of_date: List<Text> }
+pub data Load { requests: List<Request>, passed_over: PassedOver, out_of_date: List<Text> }
 
 // The requests are only good for this register, so they have to be performed before it changes.
 pub fn load(register: Register, file: [u8]) -> Load {
-  plan = register.under_review().plan
-  (asks, passed_over) = read_asks(file, plan) catch error { fail Refusal.bad_load(error.reason) }
+  (asks, passed_over) = read_asks(file, register) catch BadSheet(error) {
+    fail Refusal.bad_load(error.reason)
+  }
+
   sort_out(asks, passed_over, register)
 }
 
@@ -71,7 +76,7 @@ spec fn Ask.suits(self, register: Register) -> Bool {
   register.source_of(@id) is some(value) and value.spelling() == @source
 }
 
-fn sort_out(take asks: List<Ask>, passed_over: Size, register: Register) -> Load {
+fn sort_out(take asks: List<Ask>, take passed_over: PassedOver, register: Register) -> Load {
   // Nothing is corrected but by a row that was written for the value that its record holds now.
   claim if succeeds {
     every request in result.requests {
@@ -95,7 +100,7 @@ fn sort_out(take asks: List<Ask>, passed_over: Size, register: Register) -> Load
   new_columns = register.under_review().plan.new_columns()
   var requests = List<Request>(), out_of_date = List<Text>()
   for ask in take asks {
-    if is_up_to_date(ask, register) {
+    if is_up_to_date(ask.id, ask.source, register) {
       requests.push(:correct(ask.id, ask.fields))
     } else {
       // The register won't see this row, but a value that doesn't fit still refuses the file.
@@ -107,9 +112,22 @@ fn sort_out(take asks: List<Ask>, passed_over: Size, register: Register) -> Load
   Load { requests, passed_over, out_of_date }
 }
 
-fn is_up_to_date(ask: Ask, register: Register) -> Bool {
-  cells = register.records.get(ask.id) else return false
-  cells[register.under_review().start].spelling() == ask.source
+fn is_up_to_date(id: Str, source: Str, register: Register) -> Bool {
+  cells = register.records.get(id) else return false
+  cells[register.under_review().start].spelling() == source
+}
+
+// Whether the new cells, however they're spelled, are the values that a review would show now for
+// this record, which has to exist.
+fn matches_review(id: Str, new: [Text], register: Register) -> Bool {
+  migration = register.under_review()
+  :converts(shown) | :corrected(shown) =
+    migration.preview(id, register.records[id]) else return new.all(cell => cell.is_empty())
+  for at, column in migration.plan.new_columns() {
+    if column.kind.read(new[at]) != shown[at] { return false }
+  }
+
+  true
 }
 
 fn asks_for_correction(result: Result, new: [Text]) -> Bool {
@@ -120,10 +138,11 @@ fn asks_for_correction(result: Result, new: [Text]) -> Bool {
   }
 }
 
-// Returns the rows that ask for a correction, and the number of other rows.
-fn read_asks(file: [u8], plan: Plan) -> (List<Ask>, Size) {
+// Returns the rows that ask for a correction, and what there is to say of the others.
+fn read_asks(file: [u8], register: Register) -> (List<Ask>, PassedOver) {
+  plan = register.under_review().plan
   (names, new_columns) = (header(plan), plan.new_columns())
-  var sheet = Sheet(file), asks = List<Ask>(), passed_over: Size = 0
+  var sheet = Sheet(file), asks = List<Ask>(), passed_over = PassedOver {}
   if sheet.reader.names != names {
     fail BadSheet { reason: "its header has to be {names.join(",")}" }
   }
@@ -137,7 +156,12 @@ fn read_asks(file: [u8], plan: Plan) -> (List<Ask>, Size) {
       fields = List.filled_by(new.size, at => Field { name: new_columns[at].name, text: new[at] })
       asks.push(Ask { id: sheet.id(), source, fields })
     } else {
-      passed_over += 1
+      passed_over.count += 1
+      if result is :converts | :corrected
+          and is_up_to_date(sheet.id(), source, register)
+          and not matches_review(sheet.id(), new, register) {
+        passed_over.differing.push(sheet.id())
+      }
     }
   }
 

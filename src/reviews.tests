@@ -281,7 +281,11 @@ test "loading an untouched review changes nothing" with scenarios {
     _ = output("migrate uncorrect A2")
     _ = output("delete A1")
     before = saved_files()
-    expect output("migrate load all.csv") == "corrected 0, passed over 3, out of date 0\n"
+    expect awards("migrate load all.csv") == CommandResult {
+      stdout: "corrected 0, passed over 3, out of date 0\n",
+      stderr: differs("A2"),
+    }
+
     expect saved_files() == before
   })
 }
@@ -291,8 +295,11 @@ test "a set row replaces a correction, even with blanks, in a file as a spreadsh
   with_split(each(0..=last_step), () => {
     correct_stuck_names()
     rows = "A3,UNICEF,,,set\nA2,Mary Jo Baker,x,y,corrected\nA1,Ann Lee,x,y,converts\n"
-    expect load_text("\u{feff}{split_header}{rows}".replace("\n", "\r\n"))
-      == CommandResult { stdout: "corrected 1, passed over 2, out of date 0\n" }
+    expect load_text("\u{feff}{split_header}{rows}".replace("\n", "\r\n")) == CommandResult {
+      stdout: "corrected 1, passed over 2, out of date 0\n",
+      stderr: differs("A2") + differs("A1"),
+    }
+
     _ = output("migrate run")
     expect output("list") == corrected_listing.replace("UNICEF", "")
   })
