@@ -457,3 +457,11 @@ test "a row that's passed over is named exactly if it's current, and marking it 
     }
   })
 }
+
+test "a stray space in a stuck row leaves its record stuck" with scenarios {
+  with_split(0, () => {
+    expect load_text("{split_header}A2,Mary Jo Baker, ,,stuck\n")
+      == CommandResult { stdout: "corrected 0, passed over 1, out of date 0\n" }
+    expect row_of("A2") == "A2,Mary Jo Baker,,,stuck"
+  })
+}
