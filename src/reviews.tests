@@ -2,6 +2,7 @@
 import server/scenarios { CommandResult, read_file_bytes, run_command, write_file }
 import ./helpers { awards, create_sample, output, refusal }
 import ./main as tool
+import ./values { Kind }
 
 const names = "id,pi,amount\nA3,UNICEF,300\nA1,Ann Lee,100\nA2,Mary Jo Baker,200\n"
 const split_header = "id,old:pi,new:first,new:last,result\n"
@@ -463,5 +464,41 @@ test "a stray space in a stuck row leaves its record stuck" with scenarios {
     expect load_text("{split_header}A2,Mary Jo Baker, ,,stuck\n")
       == CommandResult { stdout: "corrected 0, passed over 1, out of date 0\n" }
     expect row_of("A2") == "A2,Mary Jo Baker,,,stuck"
+  })
+}
+
+table Gap        | text: Str {
+  space          | " "
+  tab            | "\t"
+  no_break_space | "\u{a0}"
+}
+
+fn spaces(gaps: [Gap]) -> Text { gaps.map(gap => gap.text).join("") }
+
+test "a stuck row that looks empty changes nothing, whatever the columns' types" (
+  first: List<Gap>,
+  second: List<Gap>,
+  kinds: (Kind, Kind),
+) with scenarios {
+  scenarios.run(tool.main, autostart: false, () => {
+    _ = output("init pi:text")
+    _ = output("put A1 pi=UNICEF")
+    _ = output("migrate split pi first:{kinds.0.name} last:{kinds.1.name} --on ' '")
+    before = saved_files()
+    expect load_text("{split_header}A1,UNICEF,{spaces(first)},{spaces(second)},stuck\n")
+      == CommandResult { stdout: "corrected 0, passed over 1, out of date 0\n" }
+    expect saved_files() == before
+  })
+}
+
+test "a row that's set, or has anything else in it, keeps its spaces" (gaps: List<Gap>)
+    with scenarios {
+  with_split(0, () => {
+    gap = spaces(gaps)
+    (blank, filled) = ("A2,Mary Jo Baker,{gap},", "A3,UNICEF,{gap},{gap}à{gap}")
+    expect load_text("{split_header}{blank},set\n{filled},stuck\n")
+      == CommandResult { stdout: "corrected 2, passed over 0, out of date 0\n" }
+    expect row_of("A2") == "{blank},corrected"
+    expect row_of("A3") == "{filled},corrected"
   })
 }
