@@ -52,8 +52,9 @@ There are none.
 - A `put` or `import` that changes the source value drops the correction for good, and names the record.
   The same value in another spelling, such as `$5` for the amount `5.00`, is no change.
 - A delete drops the record's correction, and a rollback drops them all, without naming any.
-- A loaded row asks for a correction if its result is `set`, or `stuck` with a new cell filled in, even
-  by a space. It's out of date if its record is gone, or its old cell isn't what `list` would print now.
+- A loaded row asks for a correction if its result is `set`, or `stuck` with anything in a new cell but
+  spaces, tabs and no-break spaces (U+00A0). It's out of date if its record is gone, or its old cell isn't
+  what `list` would print now.
 - A `converts` or `corrected` row that's out of date is passed over without being named. So is one whose
   new cells are all empty while its record is stuck, since that's what a review shows.
 - A load is refused whole if its header isn't the review's, in the same order, a row is malformed or has

@@ -103,7 +103,8 @@ A3,Food Bank,Food,Bank,converts
 
 Fill in the new cells of the `stuck` rows. To change any other row, **also change its result to `set`**,
 or it's passed over. Rows may be left out or reordered. Leave the header and the old cells exactly as
-they are, so have a spreadsheet open every column as text.
+they are, so have a spreadsheet open every column as text. A `stuck` row whose new cells hold nothing but
+spaces, tabs or no-break spaces is passed over too. No value is trimmed.
 
 ```sh
 awards db migrate load review.csv          # corrected 2, passed over 1, out of date 0

@@ -130,10 +130,12 @@ fn matches_review(id: Str, new: [Text], register: Register) -> Bool {
   true
 }
 
+fn looks_empty(cell: Str) -> Bool { cell.chars.all(char => char is ' ' | '\t' | '\u{a0}') }
+
 fn asks_for_correction(result: Result, new: [Text]) -> Bool {
   match result {
     :set => true
-    :stuck => new.any(cell => not cell.is_empty())
+    :stuck => not new.all(cell => looks_empty(cell))
     :converts | :corrected => false
   }
 }
