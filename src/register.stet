@@ -171,6 +171,10 @@ pub fn Register.latest_number(self) -> Size? {
   if count == 0 { none } else { count }
 }
 
+pub spec fn Register.is_under_way(self, number: Int) -> Bool {
+  @migration is not none and number == @history.size + 1
+}
+
 // Returns none unless that migration has ended.
 pub fn Register.outcome_of(self, number: Size) -> Outcome? { @history.get(number - 1)?.outcome }
 
@@ -282,6 +286,15 @@ pub fn Register.perform(edit self, request: Request) -> Entry {
   }
 
   claim if request is :switch and succeeds { @migration is none }
+
+  // A migration keeps its number, since the history only grows by the one that has just ended.
+  claim if request is :switch | :roll_back and succeeds {
+    outcome = if request is :switch { Outcome.switched } else { Outcome.rolled_back }
+    old @migration is some(ended)
+      and @history == old @history + [EndedMigration { plan: ended.plan, outcome }]
+  } else {
+    @history == old @history and (if old @migration is some(was) { @migration?.plan == was.plan })
+  }
 
   // Once every record has converted or been corrected, nothing else holds off the switch.
   claim if request is :switch

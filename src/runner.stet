@@ -64,6 +64,9 @@ pub fn Runner.new(register: Register, batch_size: BatchSize, may_switch: Bool) -
 pub fn Runner.next_step(edit self, register: Register) -> Step {
   claim if succeeds and result is :switch { @may_switch }
 
+  // It only makes requests while the migration with its number is the one under way.
+  claim if succeeds and result is not :stay_switched { register.is_under_way(@number) }
+
   // It does nothing more once its own migration has ended, whatever has begun since.
   claim if register.outcome_of(@number) is some(outcome) {
     if outcome is :switched {
