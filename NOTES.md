@@ -22,6 +22,7 @@ There are none.
     correct it by hand.
 13. Existing folders still open with exactly the records they had, even where such a split has already
     switched.
+14. A command that's given a migration's number never changes another migration.
 
 ## Other rules
 ### Settled by the owner
@@ -75,8 +76,9 @@ There are none.
 
 ### The rest
 - One migration runs at a time. One that's rolled back stops its `migrate run` with exit code 1.
-- `migrate run` after the switch, and `migrate rollback` after a rollback, succeed and change nothing,
-  so either can be repeated after a kill.
+- `migrate run` after the switch, and `migrate rollback` after a rollback, succeed and change nothing.
+  Once another migration has begun, that takes `--migration N`.
+- The N of `--migration` is written in digits alone, so `+1` and `1,000` exit with 2.
 - `migrate run` stops after a step whose line can't be printed, and can be run again.
 - `put` and `import` add a record if its id is new, and otherwise set only the fields that they name.
   `NAME=` makes a field blank.

@@ -39,7 +39,7 @@ The other commands are `get`, `delete`, `import` (CSV, as `list` prints it), `st
 
 ## Migrations
 `migrate add`, `retype` or `split` begins one. `migrate run` takes it through the stages from wherever
-it stands, so that's also how to resume. `migrate step` takes one stage or batch.
+it stands. `migrate step` takes one stage or batch.
 
 | Stage | The new columns | Reads and writes use | Rollback |
 |-|-|-|-|
@@ -71,6 +71,25 @@ It has limits, so review a split before you switch it. It doesn't cover:
 - A number that `put` refuses, such as `12,50` or `€1,200`, or one with a space before or after it.
 - A number that's only part of a value. Into three columns, `Lee,1,200` gives `Lee`, 1 and 200.
 - A split that has already switched. Its records stay as they are.
+
+## Resuming safely
+By themselves, `migrate run`, `step` and `rollback` act on whichever migration is latest. So if yours ended
+just before a kill, repeating the command could switch or roll back one that a colleague has begun since.
+To be safe, give them your migration's number, the first time and every time after.
+
+```sh
+awards db migrate retype amount:money
+awards db status                        # migration 1: retype amount to money (under way)
+awards db migrate run --migration 1     # if it's killed, repeat just this line
+```
+
+If that migration has ended, they change nothing. A number that no migration has exits with 1, and anything
+but a positive whole number with 2.
+
+| The migration | `run` or `step` | `rollback` |
+|-|-|-|
+| has switched | prints `already switched`, and exits with 0 | exits with 1 |
+| was rolled back | exits with 1 | prints `rolled back`, and exits with 0 |
 
 ## Dates with slashes
 At any stage of a retype to date, or of a split with a date among its new columns, you can say how the
@@ -191,8 +210,10 @@ record and fits the new columns.
   naming the stuck records. That holds whatever is put, deleted or corrected between its steps, and
   whatever date orders are given, if those changes stop some time. It's proved of a loop in memory, and
   the command's own loop is only tested.
-- A run does nothing more once its migration is recorded as switched or rolled back. That a rollback is
-  recorded, so that the run can't go on to switch the next migration, is only tested.
+- A run or a step only makes requests while the migration with its number is under way, and so does a
+  rollback that's given a number. Each switch and rollback is recorded, so no number passes to another
+  migration. That `--migration` supplies the number, and that no other command comes between choosing the
+  requests and saving them, are only tested.
 - No command asks for a switch but `migrate step`, and `migrate run` without `--no-switch`.
 
 **The log** (src/store.stet, src/frames.stet)

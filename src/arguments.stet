@@ -36,7 +36,7 @@ pub type MigrateCommand =
   | load(file: cli.FileOrDash)  // make the corrections that an edited review asks for
   | step(StepOptions)           // take one stage or batch
   | run(RunOptions)             // take all the steps that are left
-  | rollback                    // give the migration up, until the switch
+  | rollback(RollbackOptions)   // give the migration up, until the switch
 
 pub data AddOptions {
   fill: Typed = "",  // the value that every record gets
@@ -56,12 +56,29 @@ const default_batch = 1000
 
 pub data StepOptions {
   batch: BatchSize = default_batch,  // how many records to convert at a time
+  migration: MigrationNumber?,       // act on this migration only, and not on whichever is latest
 }
 
 pub data RunOptions {
   batch: BatchSize = default_batch,  // how many records to convert at a time
   pause: Duration = 10ms,            // how long to leave other commands between steps
   no_switch: Bool,                   // stop while a rollback is still possible
+  migration: MigrationNumber?,       // act on this migration only, and not on whichever is latest
+}
+
+pub data RollbackOptions {
+  migration: MigrationNumber?,  // act on this migration only, and not on whichever is latest
+}
+
+pub StepOptions is cli.Cli { migration as "--migration N" }
+pub RunOptions is cli.Cli { migration as "--migration N" }
+pub RollbackOptions is cli.Cli { migration as "--migration N" }
+
+// It's kept as text, since a number that's too large for an Int isn't a wrong command line.
+pub type MigrationNumber = Text where is_positive_number(it), "has to be a positive whole number"
+
+fn is_positive_number(text: Str) -> Bool {
+  text.bytes.all(byte => byte.is_digit()) and text.bytes.any(byte => byte != '0')
 }
 
 pub type Columns = List<ColumnArgument> where it.size > 0

@@ -6,7 +6,7 @@ import cli
 import io
 import system
 import tasks
-import ./arguments { Arguments, Command, MigrateCommand }
+import ./arguments { Arguments, Command, MigrateCommand, MigrationNumber }
 import ./frames { Damaged }
 import ./imports
 import ./plans { Plan }
@@ -104,22 +104,31 @@ fn migrate(folder: Path, action: MigrateCommand) {
     :load(file) => load_review(folder, io.reader_or_stdin(file.path()).read_all())
     :step(options) => {
       var opened = store.open(folder)
-      var stepper = Runner(opened.register(), options.batch, may_switch: true)
+      given = given_number(options.migration)
+      var stepper = Runner(opened.register(), options.batch, may_switch: true, given: given)
       _ = take_step(edit opened, edit stepper)
     }
     :run(options) => {
       var opened = store.open(folder)
-      var stepper = Runner(opened.register(), options.batch, may_switch: not options.no_switch)
+      (may_switch, given) = (not options.no_switch, given_number(options.migration))
+      var stepper = Runner(opened.register(), options.batch, may_switch, given)
 
       // The lock has no queue, so without a pause a waiting writer might never get its turn.
       while not take_step(edit opened, edit stepper).is_last() { _ = tasks.sleep(options.pause) }
     }
-    :rollback => {
+    :rollback(options) => {
       var opened = store.open(folder)
-      opened.commit(register => runner.rollback_requests(register))
+      given = given_number(options.migration)
+      opened.commit(register => runner.rollback_requests(register, given))
       print_line("rolled back")
     }
   }
+}
+
+fn given_number(option: MigrationNumber?) -> Size? {
+  digits = try option
+  if digits.to_int() is some(number) and Size.of(number) is some(size) { return size }
+  fail Refusal.no_migration(digits)
 }
 
 fn begin(folder: Path, plan: Plan) {

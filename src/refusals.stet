@@ -24,6 +24,7 @@ pub type Refusal =
   | no_correction(id: Text)
   | takes_no_date_order
   | out_of_order
+  | no_migration(number: Text)
   | was_rolled_back(number: Size)
   | has_switched(number: Size)
   | held_off(List<StuckRecord>)
@@ -51,6 +52,7 @@ pub fn Refusal.message(self) -> Text {
     :no_correction(id) => "there's no correction of {id}"
     :takes_no_date_order => "only a retype to date, or a split with a date, takes a date order"
     :out_of_order => "the migration isn't at the stage for that"
+    :no_migration(number) => "there's no migration {number}"
     :was_rolled_back(number) => "migration {number} was rolled back"
     :has_switched(number) => "migration {number} has switched, so it can't be rolled back"
     :held_off(stuck) => "the switch is held off by {stuck.size.with_noun("record", "records")}"

@@ -56,9 +56,20 @@ spec fn Runner.has_taken(self, batch: [Text], was: Runner, register: Register) -
     }
 }
 
-pub fn Runner.new(register: Register, batch_size: BatchSize, may_switch: Bool) -> Runner {
-  number = register.latest_number() else fail Refusal.not_migrating
-  Runner { number, batch_size, may_switch }
+// A command that isn't given a number is for whichever migration is latest.
+fn chosen_number(register: Register, given: Size?) -> Size {
+  given else register.latest_number() else fail Refusal.not_migrating
+}
+
+pub fn Runner.new(
+  register: Register,
+  batch_size: BatchSize,
+  may_switch: Bool,
+  given: Size? = none,
+) -> Runner {
+  claim if given is some(number) { succeeds and result.number == number }
+
+  Runner { number: chosen_number(register, given), batch_size, may_switch }
 }
 
 pub fn Runner.next_step(edit self, register: Register) -> Step {
@@ -100,8 +111,8 @@ pub fn Runner.next_step(edit self, register: Register) -> Step {
     }
   }
 
-  migration = register.migration else fail Refusal.not_migrating
-  if migration.stage is not :backfilling { return :advance }
+  if register.latest_number() != @number { fail Refusal.no_migration("{@number}") }
+  if register.migration?.stage != :backfilling { return :advance }
   batch = @next_batch(register)
   if not batch.is_empty() { return :backfill(batch) }
   register.check_ready()
@@ -127,15 +138,26 @@ fn Runner.next_batch(edit self, register: Register) -> List<Text> {
 }
 
 // Rolling back twice does no harm, so that it's safe to try again after a kill.
-pub fn rollback_requests(register: Register) -> List<Request> {
-  claim if register.migration is not none { succeeds and result == [:roll_back] }
-  claim if register.migration is none and succeeds {
+pub fn rollback_requests(register: Register, given: Size? = none) -> List<Request> {
+  claim if given is none and register.migration is not none { succeeds and result == [:roll_back] }
+  claim if given is none and register.migration is none and succeeds {
     result.is_empty() and register.history.last()?.outcome == :rolled_back
   }
 
-  number = register.latest_number() else fail Refusal.not_migrating
+  // Given a number, it rolls back that migration or none.
+  claim if given is some(wanted) {
+    if register.is_under_way(wanted) {
+      succeeds and result == [:roll_back]
+    } else {
+      succeeds == (register.history.get(wanted - 1)?.outcome == :rolled_back)
+        and if succeeds { result.is_empty() }
+    }
+  }
+
+  number = chosen_number(register, given)
   match register.outcome_of(number) {
-    none => [:roll_back]
+    none if register.latest_number() == number => [:roll_back]
+    none => fail Refusal.no_migration("{number}")
     some(:rolled_back) => []
     some(:switched) => fail Refusal.has_switched(number)
   }
