@@ -41,5 +41,12 @@ for command in list status 'get A1' 'import rows.csv' 'migrate retype amount:tex
   expect_text err 'the disk is full'
 done
 
+# A folder's name may end in /.
+expect_exit 0 "$PROGRAM" db/. status
+expect_exit 0 "$PROGRAM" new/below/./. init v:text
+expect_exit 0 "$PROGRAM" "$PWD/new/below/." put A1 v=kept
+expect_exit 0 "$PROGRAM" new/below list
+expect_text out A1,kept
+
 expect_exit 0 "$PROGRAM" --help
 expect_text out usage
