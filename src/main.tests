@@ -233,6 +233,24 @@ test "a folder that the second version compacted is read, and guarded from its n
   })
 }
 
+test "every command does the same however the folder's name ends" with scenarios {
+  folder = "db{each("/.", "/", "/./")}{each("", "/.")}"
+  scenarios.run(main, autostart: false, () => {
+    write_file("rows.csv", "id,due\nA2,3/4/2027\n")
+    write_file("set.csv", "id,old:due,new:due,result\nA2,3/4/2027,2027-01-02,set\n")
+    edits = ["init due:text", "put A1", "get A1", "delete A1", "import rows.csv", "compact"]
+    corrections = ["dates mdy", "correct A2 due=", "uncorrect A2", "load set.csv", "review"]
+    ends = ["step", "run", "add a:text", "rollback", "split due a:text b:text --on x"]
+    migrations = (["retype due:date"][..] + corrections + ends).map(action => "migrate {action}")
+    for command in edits.map(line => Text(line)) + migrations + ["list", "status"] {
+      expect run_command("{folder} {command}")
+        == CommandResult { stdout: run_command("plain {command}").stdout }
+    }
+
+    expect output("list") == "id,due\nA2,2027-01-02\n"
+  })
+}
+
 test "a malformed command line exits with 2" with scenarios {
   with_sample(() => {
     for arguments in ["init", "init amount:float", "put A1 amount", "get", "frobnicate"] {
