@@ -182,10 +182,16 @@ fn report(exit_code: u8, message: Str) -> u8 {
   exit_code
 }
 
+// A slash can't be added to a Path that ends in "/.", as the store's lock needs. Adding it to the
+// argument drops those dots.
+fn folder_path(folder: cli.File) -> Path {
+  if folder.text().ends_with("/.") { "{folder.setting()}/" } else { folder.path() }
+}
+
 fn main() -> u8 {
   arguments = cli.read<Arguments>("awards") catch e { return cli.report(e) }
   folder = arguments.folder.text()
-  run(arguments.folder.path(), arguments.command) catch failure {
+  run(folder_path(arguments.folder), arguments.command) catch failure {
     return match failure {
       Refusal(refusal) => report_refusal(refusal)
       FolderError(:no_register) => report(refused, "there's no register in {folder}")
