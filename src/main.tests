@@ -93,6 +93,14 @@ test "an import with one bad row changes nothing" with scenarios {
   })
 }
 
+test "an import's header is checked even if no row follows it" with scenarios {
+  with_sample(() => {
+    expect run_command("db import -", input: "id,nosuch\n") == refusal("there's no column nosuch")
+    expect run_command("db import -", input: "id,amount\n")
+      == CommandResult { stdout: "imported 0 records\n" }
+  })
+}
+
 test "a retype, a step at a time, with reads and writes at every stage" with scenarios {
   with_sample(() => {
     expect output("migrate retype amount:money")
