@@ -101,6 +101,26 @@ test "an import's header is checked even if no row follows it" with scenarios {
   })
 }
 
+// In the test below, `recipient` is being split into `last` and `first`.
+type Heading = amount | recipient | last | first | nosuch
+
+test "a header alone is judged as it is with a row, before and after a switch" (
+  headings: Set<Heading>,
+  is_id_first: Bool,
+  has_switched: Bool,
+) with scenarios {
+  with_sample(() => {
+    _ = output("migrate split recipient last:text first:text --on ', '")
+    _ = output(if has_switched { "migrate run" } else { "migrate step" })
+    var names = headings.keys().map(heading => Text(heading.name))
+    names.insert(if is_id_first { 0 } else { names.size }, "id")
+    header = "{names.join(",")}\n"
+    alone = run_command("db import -", input: header)
+    with_row = run_command("db import -", input: header + names.map(_ => "x").join(","))
+    expect (alone.exit_code, alone.stderr) == (with_row.exit_code, with_row.stderr)
+  })
+}
+
 test "a retype, a step at a time, with reads and writes at every stage" with scenarios {
   with_sample(() => {
     expect output("migrate retype amount:money")
