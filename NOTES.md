@@ -82,7 +82,8 @@ There are none.
 - `migrate run` stops after a step whose line can't be printed, and can be run again.
 - `put` and `import` add a record if its id is new, and otherwise set only the fields that they name.
   `NAME=` makes a field blank.
-- An import is refused whole if a row is bad or an id appears twice.
+- An import is refused whole if a row is bad, an id appears twice, or its header names a column that isn't
+  there, even with no rows. A good header alone imports 0 records.
 - Ids and column names are compared exactly. No column may be called `id`, or have `:` or `=` in its name.
 - Before the switch, new columns are only seen in a review, and only set by a correction. A retype or a
   split then takes its source's place, and an added column comes last.

@@ -1,16 +1,20 @@
 // Turns a CSV file into requests.
+import ./columns { id_name }
 import ./refusals { Refusal }
 import ./register { Field, Request }
 import ./sheets { Sheet }
 
-// Returns a put for each row. The header names the id and the columns to set, in any order.
-pub fn requests(file: [u8]) -> List<Request> {
+// The columns that the header names, and a put for each row.
+pub data Import { names: List<Text>, puts: List<Request> }
+
+// The header names the id and the columns to set, in any order.
+pub fn parse(file: [u8]) -> Import {
   read_rows(file) catch error { fail Refusal.bad_import(error.reason) }
 }
 
-fn read_rows(file: [u8]) -> List<Request> {
+fn read_rows(file: [u8]) -> Import {
   claim if succeeds {
-    every request in result { request is :put(_, _) }
+    every request in result.puts { request is :put(_, _) }
   }
 
   var sheet = Sheet(file), puts = List<Request>()
@@ -23,15 +27,15 @@ fn read_rows(file: [u8]) -> List<Request> {
     puts.push(:put(sheet.id(), fields))
   }
 
-  puts
+  Import { names: sheet.reader.names.filter(name => name != id_name), puts }
 }
 
-expect requests("\u{feff}amount,id\r\n5,A1\r\n")
-  == [:put("A1", [Field { name: "amount", text: "5" }])]
+expect parse("\u{feff}amount,id\r\n5,A1\r\n")
+  == Import { names: ["amount"], puts: [:put("A1", [Field { name: "amount", text: "5" }])] }
 
-expect requests("id\n").is_empty()
-expect requests("amount\n5\n") fails :bad_import("it has no column id")
-expect requests("id,amount\n,5\n") fails :bad_import("line 2 has no id")
-expect requests("id\nA1\nA2\nA1\n") fails :bad_import("line 4 repeats the id A1")
-expect requests(each("", "id,amount\nA1\n", "id\n\"A1\n", "id,id\n")) fails :bad_import(_)
-expect requests([0xeb]) fails :bad_import("it isn't UTF-8")
+expect parse("id\n") == Import { names: [], puts: [] }
+expect parse("amount\n5\n") fails :bad_import("it has no column id")
+expect parse("id,amount\n,5\n") fails :bad_import("line 2 has no id")
+expect parse("id\nA1\nA2\nA1\n") fails :bad_import("line 4 repeats the id A1")
+expect parse(each("", "id,amount\nA1\n", "id\n\"A1\n", "id,id\n")) fails :bad_import(_)
+expect parse([0xeb]) fails :bad_import("it isn't UTF-8")

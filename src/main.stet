@@ -7,6 +7,7 @@ import io
 import system
 import tasks
 import ./arguments { Arguments, Command, MigrateCommand, MigrationNumber }
+import ./columns as layout
 import ./frames { Damaged }
 import ./imports
 import ./plans { Plan }
@@ -62,16 +63,20 @@ fn run(folder: Path, command: Command) {
 fn put(folder: Path, id: Str, fields: [Field]) { edit_records(folder, [:put(id, fields)]) }
 
 fn import_csv(folder: Path, file: [u8]) {
-  requests = imports.requests(file)
-  edit_records(folder, requests)
-  print_line("imported {requests.size.with_noun("record", "records")}")
+  imported = imports.parse(file)
+  edit_records(folder, imported.puts, needed_columns: imported.names)
+  print_line("imported {imported.puts.size.with_noun("record", "records")}")
 }
 
 // An edit that drops a correction or won't convert is saved all the same, and its author hears of
 // it at once.
-fn edit_records(folder: Path, requests: [Request]) {
+fn edit_records(folder: Path, requests: [Request], needed_columns: [Text] = []) {
   var opened = store.open(folder), was_corrected = List<Bool>()
   opened.commit(register => {
+    for name in needed_columns {
+      if layout.position(register.columns, name) is none { fail Refusal.no_column(name) }
+    }
+
     was_corrected = requests.map(request => request is :put(id, _) and register.is_corrected(id))
     requests
   })

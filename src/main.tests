@@ -116,7 +116,7 @@ test "a header alone is judged as it is with a row, before and after a switch" (
     names.insert(if is_id_first { 0 } else { names.size }, "id")
     header = "{names.join(",")}\n"
     alone = run_command("db import -", input: header)
-    with_row = run_command("db import -", input: header + names.map(_ => "x").join(","))
+    with_row = run_command("db import -", input: header + names.map(_ => `"Wu, Di"`).join(","))
     expect (alone.exit_code, alone.stderr) == (with_row.exit_code, with_row.stderr)
   })
 }
