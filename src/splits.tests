@@ -1,6 +1,6 @@
 // Splits of values that read as one number, through the real main.
 import server/scenarios { CommandResult, run_command, write_file }
-import ./helpers { awards, output }
+import ./helpers { awards, output, refusal }
 import ./main as tool
 
 fn stuck_line(id: Str, text: Str) -> Text {
@@ -75,6 +75,57 @@ test "a split that an earlier version backfilled is held off, and one that it sw
       A1,,50,1200.00,0.00
       A2,10,20,500.00,250.00
       A3,,,1200.00,800.00
+
+      """
+  })
+}
+
+test "costs are imported, split on a comma, and worked on in a review" with scenarios {
+  scenarios.run(tool.main, autostart: false, () => {
+    _ = output("init costs:text")
+    costs = """
+      id,costs
+      A1,"$1,200"
+      A2,"500,250"
+      A3,"1200,800"
+      A4,TBD
+      A5,
+      A6,"900,100"
+
+      """
+    expect run_command("db/. import -", input: costs)
+      == CommandResult { stdout: "imported 6 records\n" }
+    expect run_command("db import -", input: "id,nosuch\n") == refusal("there's no column nosuch")
+    expect output("migrate split costs direct:money indirect:money --on ,")
+      == "stage: hidden (the new columns exist, unseen)\n"
+    sheet = """
+      id,old:costs,new:direct,new:indirect,result
+      A3,"1200,800",1250.00,750.00,corrected
+      A4,TBD, ,,stuck
+      A6,"900,100",900,100,stuck
+
+      """
+    loaded = run_command("db migrate load -", input: sheet)
+    expect (loaded.exit_code, loaded.stdout) == (0, "corrected 1, passed over 2, out of date 0\n")
+    expect loaded.stderr.starts_with("awards: record A3 was passed over")
+    expect output("migrate review") == """
+      id,old:costs,new:direct,new:indirect,result
+      A1,"$1,200",,,stuck
+      A2,"500,250",,,stuck
+      A3,"1200,800",1200.00,800.00,converts
+      A4,TBD,,,stuck
+      A5,,,,converts
+      A6,"900,100",900.00,100.00,corrected
+
+      """
+
+    expect awards("migrate run --migration 2") == refusal("there's no migration 2")
+    outcome = awards("migrate run --migration 1")
+    expect outcome.exit_code == 4 and outcome.stderr.ends_with("held off by 3 records\n")
+    expect outcome.stdout == """
+      stage: mirrored (every write keeps the new columns current)
+      stage: backfilling (older records are being converted)
+      progress: 6 of 6 records
 
       """
   })
