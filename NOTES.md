@@ -1,7 +1,9 @@
 # Notes
 
 ## Open questions
-There are none.
+- Should the rule on one number cover the separator `.` too? It doesn't, so `1200.50` splits into 1200 and 50.
+- Should other unseen characters in a `stuck` row be passed over? Only U+00A0 is taken for a no-break space,
+  so a narrow one (U+202F), a zero-width space or a line break still asks for a correction.
 
 ## Rules that must always hold
 1. An edit that was acknowledged is never lost, whenever the process is killed or the power fails.

@@ -188,7 +188,7 @@ record and fits the new columns.
   aren't corrected, each with its problem. It keeps every record, gives it its correction or else converts
   the value in the column that was named, and leaves the other columns as they were.
 - No switch of a split on `,` or `-` makes other numbers out of one, except by a correction. That holds
-  whichever version's rules did the backfill.
+  whichever version's rules did the backfill, so long as its values have their columns' types.
 - Rollback is accepted exactly while a migration is under way, and the switch ends that.
 - No register is made, and no plan begins, that would give two columns one name. Which other plans
   may begin is only tested.
@@ -202,8 +202,8 @@ record and fits the new columns.
 - A correction stays as it is until it's replaced or uncorrected, its source value changes, its record is
   deleted or its migration ends. Only `correct` makes one, and a new migration has none.
 - A loaded row that asks for a correction only gets one if its old cell is its record's source value.
-  Otherwise it's listed as out of date. Reading the file, which rows ask, which files are
-  refused, and that no edit comes between checking the rows and saving them, are only tested.
+  Otherwise it's listed as out of date. Reading the file, which rows ask, which of the others are named,
+  which files are refused, and that no edit comes between checking the rows and saving them, are only tested.
 
 **Runs** (src/runner.stet, src/proofs/runner.stet)
 - From any stage, a run comes to an end: at the switch, ready for it with `--no-switch`, or
@@ -246,6 +246,7 @@ been compacted since the copy was made.
 - That a changed, zeroed, shortened, older or missing log is reported, and a changed `awards.end`.
 - That a migration gives the same records and reviews as converting them all at once, against a plain
   model, in memory and through two stores that compact and restart (src/model.tests).
-- That folders from earlier versions can still be read (src/samples).
+- That folders from earlier versions can still be read, with the records that they had, even after a split
+  that cut a number (src/samples).
 - The command line, what's printed, CSV, and a million records through every command (test/large.sh,
-  test/large_review.sh, test/large_dates.sh).
+  test/large_review.sh, test/large_dates.sh, test/large_split.sh).
