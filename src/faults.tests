@@ -72,6 +72,7 @@ fn edit_amounts(id: Str, was: Str, amounts: [Str]) -> List<Text> {
 fn amount_of(id: Str) -> Text { output("get {id}").words().last() else "" }
 
 test "edits during an interrupted migration survive its resumption or its rollback" with scenarios {
+  set_time_limit(120s)
   wants_rollback = each(false, true)
   with_migration(0, () => {
     _ = output("put A1 amount=1")
