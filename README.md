@@ -150,6 +150,18 @@ a million corrections 2.5 s and 1.2 GB. Other commands wait while a load is chec
 while `migrate dates` converts again the records that were already converted. For a million, that takes
 about 1.5 s and adds 20 MB to the log.
 
+## Limits
+- Back up by making a true copy of the folder while nothing is writing to it. Never use hard links, since
+  a change to either folder would reach the other. A copy that's made during a write may be called damaged.
+- Run `compact` after a switch, since each finished migration slows every command until then.
+- A command that's suspended, as by Ctrl-Z, can hold up all the others, even those that only read.
+- `import` can't detect a file that was cut short in its last cell, a second header among the rows, or an
+  old sheet whose column name a split has since reused. It saves them as they are, if their values fit.
+- A correction keeps its date when the date order changes, even if you took that date from a review.
+- The rule on one number doesn't cover `.`, so a split on it turns `1200.50` into 1200 and 50.
+- In the new cells of a `stuck` row, any character but a space, a tab or a no-break space (U+00A0) asks
+  for a correction, even an invisible one.
+
 ## What's proved, and what's tested
 `stet prove --list-claims` lists the claims. They don't rule out a panic or a hang, unless one says so.
 That each command makes the right request, and prints the right answer, is only tested.
