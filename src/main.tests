@@ -144,6 +144,43 @@ test "a retype, a step at a time, with reads and writes at every stage" with sce
   })
 }
 
+test "imported amounts are reviewed, corrected and switched for good" with scenarios {
+  scenarios.run(main, autostart: false, () => {
+    expect output("init recipient:text amount:text awarded:date") == ""
+    rows = """
+      id,recipient,amount,awarded
+      A2,"Roy, Bo",TBD,
+      A10,Food Bank,,2028-02-29
+      A1,"Lee, Ann","$1,200.5",2027-01-04
+
+      """
+    expect run_command("db import -", input: rows)
+      == CommandResult { stdout: "imported 3 records\n" }
+    expect output("migrate retype amount:money")
+      == "stage: hidden (the new columns exist, unseen)\n"
+    expect output("migrate review --stuck") == "id,old:amount,new:amount,result\nA2,TBD,,stuck\n"
+    expect output("migrate correct A2 'amount=$8,000'") == ""
+    expect output("migrate run --batch 2 --migration 1") == """
+      stage: mirrored (every write keeps the new columns current)
+      stage: backfilling (older records are being converted)
+      progress: 2 of 3 records
+      progress: 3 of 3 records
+      switched
+
+      """
+
+    expect awards("migrate rollback --migration 1")
+      == refusal("migration 1 has switched, so it can't be rolled back")
+    expect output("list") == """
+      id,recipient,amount,awarded
+      A1,"Lee, Ann",1200.50,2027-01-04
+      A10,Food Bank,,2028-02-29
+      A2,"Roy, Bo",8000.00,
+
+      """
+  })
+}
+
 test "a split and an add put their columns in place" with scenarios {
   with_sample(() => {
     _ = output("migrate split recipient last:text first:text --on ', '")

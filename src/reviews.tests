@@ -373,6 +373,16 @@ test "a file with one bad row is refused whole, even if the row is out of date" 
   })
 }
 
+test "of a file's faults, a malformed row is named first, and then one that's out of date"
+    with scenarios {
+  with_retype(() => {
+    misfits = "{retype_header}A1,1.50,one,set\nA9,2.00,two,set\n"
+    expect load_text("{misfits},,,stuck\n") == refusal("the file can't be loaded: line 4 has no id")
+    expect load_text(misfits)
+      == refusal(`amount of A9 has to be a whole number such as 1200, not "two"`)
+  })
+}
+
 test "a file whose header isn't this review's is refused" with scenarios {
   with_split(0, () => {
     for header in [
@@ -464,6 +474,15 @@ test "a stray space in a stuck row leaves its record stuck" with scenarios {
     expect load_text("{split_header}A2,Mary Jo Baker, ,,stuck\n")
       == CommandResult { stdout: "corrected 0, passed over 1, out of date 0\n" }
     expect row_of("A2") == "A2,Mary Jo Baker,,,stuck"
+  })
+}
+
+test "any other unseen character in a stuck row asks for a correction" with scenarios {
+  with_split(0, () => {
+    row = "A2,Mary Jo Baker,{each("\u{202f}", "\u{200b}")},"
+    expect load_text("{split_header}{row},stuck\n")
+      == CommandResult { stdout: "corrected 1, passed over 0, out of date 0\n" }
+    expect row_of("A2") == "{row},corrected"
   })
 }
 
