@@ -1,24 +1,14 @@
 // Slash dates, through the real main.
 import server/scenarios { CommandResult, read_file_bytes, run_command, write_file }
-import ./helpers { awards, output, refusal }
-import ./main as tool
+import ./helpers { Scene, awards, output, refusal, with_empty_machine, with_scene }
 
-// Sets up these rows, with a retype to date that has taken this many steps of one record.
-fn with_retype(rows: Str, steps: Int, scene: fn()) {
-  scenarios.run(tool.main, autostart: false, () => {
-    _ = output("init awarded:text")
-    expect run_command("db import -", input: "id,awarded\n{rows}").exit_code == 0
-    _ = output("migrate retype awarded:date")
-    for _ in 0..steps { _ = output("migrate step --batch 1") }
-    scene()
-  })
+const date_retype = Scene {
+  columns: "awarded:text",
+  records: ["A1 awarded=3/4/2027", "A2 awarded=13/4/2027"],
+  migrate: ["retype awarded:date"],
 }
 
-const two_rows = "A1,3/4/2027\nA2,13/4/2027\n"
 const header = "id,old:awarded,new:awarded,result\n"
-
-// From hidden, through the backfill of two records, to where only the switch is left.
-const last_step = 4
 
 fn stuck_line(id: Str, text: Str) -> Text {
   "record {id} won't convert: \"{text}\" isn't a date such as 2027-03-04\n"
@@ -38,7 +28,9 @@ test "a trial sheet's slash dates convert if they're real days in the order that
 
     """
 
-  with_retype(rows, 0, () => {
+  with_scene(Scene { columns: "awarded:text" }, () => {
+    expect run_command("db import -", input: "id,awarded\n{rows}").exit_code == 0
+    _ = output("migrate retype awarded:date")
     expect output("migrate dates mdy") == ""
     expect output("status") == """
       columns: awarded:text
@@ -78,26 +70,29 @@ test "a trial sheet's slash dates convert if they're real days in the order that
 
 test "the latest order holds for every record, at whatever stage each order was given"
     with scenarios {
-  steps_before = each(0..=last_step)
-  with_retype(two_rows, steps_before, () => {
+  steps_before = each(0..=date_retype.last_step())
+  with_scene(date_retype.after_steps(steps_before), () => {
     expect output("migrate review") == "{header}A1,3/4/2027,,stuck\nA2,13/4/2027,,stuck\n"
     _ = output("migrate dates mdy")
     expect output("migrate review")
       == "{header}A1,3/4/2027,2027-03-04,converts\nA2,13/4/2027,,stuck\n"
 
-    for _ in steps_before..each(steps_before..=last_step) { _ = output("migrate step --batch 1") }
+    for _ in steps_before..each(steps_before..=date_retype.last_step()) {
+      _ = output("migrate step --batch 1")
+    }
+
     progress = output("status").lines()[..5].join("\n")
     expect output("migrate dates dmy") == ""
     if each(false, true) { _ = output("compact") }
     expect output("status") == "{progress}\ndates: dmy\n"
-    expect output("list") == "id,awarded\n{two_rows}"
+    expect output("list") == "id,awarded\nA1,3/4/2027\nA2,13/4/2027\n"
     expect output("migrate run").ends_with("switched\n")
     expect output("list") == "id,awarded\nA1,2027-04-03\nA2,2027-04-13\n"
   })
 }
 
 test "a record that a new order doesn't suit holds off a switch that was ready" with scenarios {
-  with_retype(two_rows, 0, () => {
+  with_scene(date_retype, () => {
     _ = output("migrate dates dmy")
     expect output("migrate run --no-switch").ends_with("ready to switch\n")
     expect output("migrate dates mdy") == ""
@@ -111,7 +106,7 @@ test "a record that a new order doesn't suit holds off a switch that was ready" 
 }
 
 test "an edit of the source follows the order, and a correction outlasts it" with scenarios {
-  with_retype(two_rows, each(1..=last_step), () => {
+  with_scene(date_retype.after_steps(each(1..=date_retype.last_step())), () => {
     _ = output("migrate correct A1 awarded=2020-01-02")
     for order in ["dmy", "mdy"] { _ = output("migrate dates {order}") }
     expect awards("put A2 awarded=14/4/2027")
@@ -124,7 +119,7 @@ test "an edit of the source follows the order, and a correction outlasts it" wit
 
 test "in a split, the order is for the parts that become dates, and not for what's typed or loaded"
     with scenarios {
-  scenarios.run(tool.main, autostart: false, () => {
+  with_empty_machine(() => {
     _ = output("init term:text due:date")
     _ = output("put A1 'term=3/4/2027;3/4/2027;13/4/2027'")
     _ = output("migrate split term from:date note:text to:date --on ';'")
@@ -144,7 +139,7 @@ test "in a split, the order is for the parts that become dates, and not for what
 }
 
 test "an order ends with its migration" with scenarios {
-  with_retype("A1,3/4/2027\n", 0, () => {
+  with_scene(Scene { ..date_retype, records: ["A1 awarded=3/4/2027"] }, () => {
     _ = output("migrate dates mdy")
     _ = output("migrate {each("rollback", "run")}")
     expect awards("migrate dates mdy") == refusal("no migration is under way")
@@ -159,7 +154,7 @@ test "an order ends with its migration" with scenarios {
 }
 
 test "only a migration that makes dates out of source values takes an order" with scenarios {
-  scenarios.run(tool.main, autostart: false, () => {
+  with_empty_machine(() => {
     _ = output("init note:text due:date")
     expect awards("migrate dates mdy") == refusal("no migration is under way")
     for plan in [
@@ -179,7 +174,7 @@ test "only a migration that makes dates out of source values takes an order" wit
 }
 
 test "any other order exits with 2" with scenarios {
-  with_retype(two_rows, 0, () => {
+  with_scene(date_retype, () => {
     for order in ["", "''", "ymd", "MDY", "m", "0", "mdy dmy"] {
       expect (order, awards("migrate dates {order}").exit_code) == (order, 2)
     }
@@ -192,7 +187,7 @@ const retyping_end: [u8] = embed "samples/retyping.end"
 
 test "a migration that began before there were orders has none, and can be given one"
     with scenarios {
-  scenarios.run(tool.main, autostart: false, () => {
+  with_empty_machine(() => {
     write_file("db/awards.log", retyping_log)
     write_file("db/awards.end", retyping_end)
     stuck = stuck_line("A1", "3/4/2027") + stuck_line("A3", "13/4/2027")

@@ -1,22 +1,19 @@
 // The real main under kills, power cuts, a failing disk and other processes.
 import tasks
 import server/scenarios { check_all_or_nothing, check_concurrent, power_loss, write_file }
-import ./helpers { awards, create_sample, output }
-import ./main as tool
+import ./helpers { Scene, awards, money_retype, output, with_empty_machine, with_scene }
 
 const reads: List<Text> = ["db list", "db status"]
 
 // Their bytes differ from run to run, so they're compared by what `reads` print.
 const salted_files: List<Text> = ["db/awards.log", "db/awards.end"]
 
-// Sets up the sample, with a retype of its amounts that has taken this many steps of one record.
-fn with_migration(steps: Int, scene: fn()) {
-  scenarios.run(tool.main, autostart: false, () => {
-    create_sample()
+// Adds the files that the changes below import and load.
+fn with_input_files(scene: Scene, body: fn()) {
+  with_scene(scene, () => {
     write_file("rows.csv", "id,amount\nA1,11\nA3,33\n")
-    _ = output("migrate retype amount:money")
-    for _ in 0..steps { _ = output("migrate step --batch 1") }
-    scene()
+    write_file("set.csv", "id,old:amount,new:amount,result\nA1,\"$1,200.5\",6,set\nA2,80,8,set\n")
+    body()
   })
 }
 
@@ -33,26 +30,26 @@ table Change | steps_before: Int | arguments: Str {
 
 test "whatever fails, a change is made whole or not at all" with scenarios {
   change = each(Change.all)
-  with_migration(change.steps_before, () => {
+  with_input_files(money_retype.after_steps(change.steps_before), () => {
     check_all_or_nothing("db {change.arguments}", reads: reads, ignored_files: salted_files)
   })
 }
 
 test "whatever fails, init makes a whole register or none" with scenarios {
-  scenarios.run(tool.main, autostart: false, () => {
+  with_empty_machine(() => {
     check_all_or_nothing("db init amount:money", reads: reads, ignored_files: salted_files)
   })
 }
 
 test "two changes at once act as if one came after the other" (first: Change, second: Change)
     with scenarios {
-  with_migration(first.steps_before, () => {
+  with_input_files(money_retype.after_steps(first.steps_before), () => {
     check_concurrent("db {first.arguments}", "db {second.arguments}", reads: reads)
   })
 }
 
 test "a read sees all of a change or none" (change: Change) with scenarios {
-  with_migration(change.steps_before, () => {
+  with_input_files(money_retype.after_steps(change.steps_before), () => {
     check_concurrent("db list", "db {change.arguments}", reads: reads)
     check_concurrent("db import rows.csv", "db list", reads: reads)
   })
@@ -74,7 +71,7 @@ fn amount_of(id: Str) -> Text { output("get {id}").words().last() else "" }
 test "edits during an interrupted migration survive its resumption or its rollback" with scenarios {
   set_time_limit(120s)
   wants_rollback = each(false, true)
-  with_migration(0, () => {
+  with_scene(money_retype, () => {
     _ = output("put A1 amount=1")
     run = if wants_rollback { "migrate run --batch 1 --no-switch" } else { "migrate run --batch 1" }
     (_, first, second) = simulate(
@@ -94,7 +91,7 @@ test "edits during an interrupted migration survive its resumption or its rollba
 }
 
 test "two runners, a writer and a compaction can share a migration" with scenarios {
-  with_migration(0, () => {
+  with_scene(money_retype, () => {
     commands = ["migrate run --batch 1", "migrate run", "put A1 amount=7", "compact"]
     outcomes = simulate(only: [], () => tasks.map(commands, command => awards(command)))
     expect outcomes.all(outcome => outcome.exit_code == 0)
@@ -104,13 +101,8 @@ test "two runners, a writer and a compaction can share a migration" with scenari
 
 const review_reads: List<Text> = ["db list", "db migrate review"]
 
-// As `with_migration`, with A1 corrected, and a file that would correct both records.
-fn with_correction(steps: Int, scene: fn()) {
-  with_migration(steps, () => {
-    _ = output("migrate correct A1 amount=5")
-    write_file("set.csv", "id,old:amount,new:amount,result\nA1,\"$1,200.5\",6,set\nA2,80,8,set\n")
-    scene()
-  })
+fn corrected_after(steps: Int) -> Scene {
+  money_retype.after_steps(steps).after_migrate("correct A1 amount=5")
 }
 
 table CorrectedChange | steps_before: Int | arguments: Str {
@@ -125,7 +117,7 @@ table CorrectedChange | steps_before: Int | arguments: Str {
 
 test "whatever fails, corrections are made, kept or dropped whole" with scenarios {
   change = each(CorrectedChange.all)
-  with_correction(change.steps_before, () => {
+  with_input_files(corrected_after(change.steps_before), () => {
     check_all_or_nothing("db {change.arguments}", reads: review_reads, ignored_files: salted_files)
   })
 }
@@ -134,14 +126,14 @@ test "a load, an edit or a review acts as if it came before or after another cha
     with scenarios {
   first = each("migrate load set.csv", "put A1 amount=7", "migrate review")
   second = each(CorrectedChange.all)
-  with_correction(second.steps_before, () => {
+  with_input_files(corrected_after(second.steps_before), () => {
     check_concurrent("db {first}", "db {second.arguments}", reads: review_reads)
   })
 }
 
 test "a load that races an edit, backfill and a compaction only corrects the value that it saw"
     with scenarios {
-  with_correction(0, () => {
+  with_input_files(corrected_after(0), () => {
     commands = ["migrate load set.csv", "put A1 amount=7", "migrate run --no-switch", "compact"]
     outcomes = simulate(only: [], () => tasks.map(commands, command => awards(command)))
     expect outcomes.all(outcome => outcome.exit_code == 0)
@@ -151,36 +143,30 @@ test "a load that races an edit, backfill and a compaction only corrects the val
   })
 }
 
-// Sets up two slash dates, with a retype that reads them as mdy and has taken this many steps.
-fn with_order(steps: Int, scene: fn()) {
-  scenarios.run(tool.main, autostart: false, () => {
-    _ = output("init awarded:text")
-    for id in ["A1", "A2"] { _ = output("put {id} awarded=3/4/2027") }
-    _ = output("migrate retype awarded:date")
-    _ = output("migrate dates mdy")
-    for _ in 0..steps { _ = output("migrate step --batch 1") }
-    scene()
-  })
+const ordered_dates = Scene {
+  columns: "awarded:text",
+  records: ["A1 awarded=3/4/2027", "A2 awarded=3/4/2027"],
+  migrate: ["retype awarded:date", "dates mdy"],
 }
 
 const order_reads: List<Text> = ["db list", "db status", "db migrate review"]
 
 test "whatever fails, a new order holds for every record or for none" with scenarios {
-  with_order(3, () => {
+  with_scene(ordered_dates.after_steps(3), () => {
     check_all_or_nothing("db migrate dates dmy", reads: order_reads, ignored_files: salted_files)
   })
 }
 
 test "a new order acts as if it came before or after another command" with scenarios {
   other = each("put A1 awarded=5/6/2027", "migrate step", "migrate dates mdy", "migrate review")
-  with_order(each(3, 4), () => {
+  with_scene(ordered_dates.after_steps(each(3, 4)), () => {
     check_concurrent("db migrate dates dmy", "db {other}", reads: order_reads)
   })
 }
 
 test "a new order that races an edit, backfill and a compaction holds for every record"
     with scenarios {
-  with_order(0, () => {
+  with_scene(ordered_dates, () => {
     run = "migrate run --batch 1 --no-switch"
     commands = ["migrate dates dmy", "put A1 awarded=5/6/2027", run, "compact"]
     outcomes = simulate(only: [], () => tasks.map(commands, command => awards(command)))

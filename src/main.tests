@@ -1,16 +1,11 @@
 // What each command prints and how it exits, when nothing goes wrong with the machine.
 import server/scenarios { CommandResult, read_file_bytes, run_command, start_command, write_file }
-import ./helpers { awards, create_sample, output, refusal, sample_listing }
-
-fn with_sample(scene: fn()) {
-  scenarios.run(main, autostart: false, () => {
-    create_sample()
-    scene()
-  })
+import ./helpers {
+  awards, money_retype, output, refusal, sample, sample_listing, with_empty_machine, with_scene,
 }
 
 test "records can be added, edited, read and deleted" with scenarios {
-  with_sample(() => {
+  with_scene(sample, () => {
     expect output("list") == sample_listing
     expect output("put A2 amount=a=b") == ""
     expect output("get A2") == "id         A2\nrecipient  Roy, Bo\namount     a=b\n"
@@ -20,7 +15,7 @@ test "records can be added, edited, read and deleted" with scenarios {
 }
 
 test "a refused command says why, and changes nothing" with scenarios {
-  with_sample(() => {
+  with_scene(sample, () => {
     expect awards("get A9") == refusal("there's no record A9")
     expect awards("delete A9") == refusal("there's no record A9")
     expect awards("put A1 amount=1 due=") == refusal("there's no column due")
@@ -31,7 +26,7 @@ test "a refused command says why, and changes nothing" with scenarios {
 }
 
 test "a refused migration says why, and doesn't begin" with scenarios {
-  with_sample(() => {
+  with_scene(sample, () => {
     status = output("status")
     expect awards("migrate add amount:money") == refusal("the name amount is taken")
     expect awards("migrate add due:date --fill soon")
@@ -47,7 +42,7 @@ test "a refused migration says why, and doesn't begin" with scenarios {
 }
 
 test "an import during a migration names each of its rows that won't convert" with scenarios {
-  with_sample(() => {
+  with_scene(sample, () => {
     _ = output("migrate split recipient last:text first:text --on ', '")
     _ = output("migrate run --no-switch")
     first = `record A1 won't convert: "Lee" has 1 part, not 2`
@@ -66,7 +61,7 @@ test "an import during a migration names each of its rows that won't convert" wi
 }
 
 test "a value has to fit its column" with scenarios {
-  scenarios.run(main, autostart: false, () => {
+  with_empty_machine(() => {
     _ = output("init due:date")
     expect awards("put A1 due=3/4/27")
       == refusal("due of A1 has to be a date such as 2027-03-04, not \"3/4/27\"")
@@ -74,7 +69,7 @@ test "a value has to fit its column" with scenarios {
 }
 
 test "what list prints can be imported again" with scenarios {
-  with_sample(() => {
+  with_scene(sample, () => {
     _ = output("put 'A \"3\"' 'recipient= two\r\nlines '")
     listing = output("list")
     write_file("all.csv", listing)
@@ -85,7 +80,7 @@ test "what list prints can be imported again" with scenarios {
 }
 
 test "an import with one bad row changes nothing" with scenarios {
-  scenarios.run(main, autostart: false, () => {
+  with_empty_machine(() => {
     _ = output("init amount:money")
     expect run_command("db import -", input: "id,amount\nA1,5\nA2,TBD\n")
       == refusal("amount of A2 has to be an amount such as 1200.50, not \"TBD\"")
@@ -94,7 +89,7 @@ test "an import with one bad row changes nothing" with scenarios {
 }
 
 test "an import's header is checked even if no row follows it" with scenarios {
-  with_sample(() => {
+  with_scene(sample, () => {
     expect run_command("db import -", input: "id,nosuch\n") == refusal("there's no column nosuch")
     expect run_command("db import -", input: "id,amount\n")
       == CommandResult { stdout: "imported 0 records\n" }
@@ -109,7 +104,7 @@ test "a header alone is judged as it is with a row, before and after a switch" (
   is_id_first: Bool,
   has_switched: Bool,
 ) with scenarios {
-  with_sample(() => {
+  with_scene(sample, () => {
     _ = output("migrate split recipient last:text first:text --on ', '")
     _ = output(if has_switched { "migrate run" } else { "migrate step" })
     var names = headings.keys().map(heading => Text(heading.name))
@@ -122,7 +117,7 @@ test "a header alone is judged as it is with a row, before and after a switch" (
 }
 
 test "a retype, a step at a time, with reads and writes at every stage" with scenarios {
-  with_sample(() => {
+  with_scene(sample, () => {
     expect output("migrate retype amount:money")
       == "stage: hidden (the new columns exist, unseen)\n"
     expect output("list") == sample_listing
@@ -145,7 +140,7 @@ test "a retype, a step at a time, with reads and writes at every stage" with sce
 }
 
 test "imported amounts are reviewed, corrected and switched for good" with scenarios {
-  scenarios.run(main, autostart: false, () => {
+  with_empty_machine(() => {
     expect output("init recipient:text amount:text awarded:date") == ""
     rows = """
       id,recipient,amount,awarded
@@ -182,7 +177,7 @@ test "imported amounts are reviewed, corrected and switched for good" with scena
 }
 
 test "a split and an add put their columns in place" with scenarios {
-  with_sample(() => {
+  with_scene(sample, () => {
     _ = output("migrate split recipient last:text first:text --on ', '")
     _ = output("migrate run")
     _ = output("migrate add state:text --fill open")
@@ -196,7 +191,7 @@ test "a split and an add put their columns in place" with scenarios {
 
 test "records that won't convert are named, and hold off the switch until they're fixed"
     with scenarios {
-  with_sample(() => {
+  with_scene(sample, () => {
     first = `record A1 won't convert: "$1,200.5" isn't a whole number such as 1200`
     second = `record A2 won't convert: "TBD" isn't a whole number such as 1200`
     _ = output("migrate retype amount:integer")
@@ -224,7 +219,7 @@ test "records that won't convert are named, and hold off the switch until they'r
 }
 
 test "a rollback at the last moment keeps every edit as it was typed" with scenarios {
-  with_sample(() => {
+  with_scene(sample, () => {
     expect awards(each("migrate run", "migrate rollback")) == refusal("no migration is under way")
     _ = output("migrate retype amount:money")
     expect output("migrate run --no-switch").ends_with("ready to switch\n")
@@ -237,9 +232,7 @@ test "a rollback at the last moment keeps every edit as it was typed" with scena
 }
 
 test "compacting keeps a migration's progress" with scenarios {
-  with_sample(() => {
-    _ = output("migrate retype amount:money")
-    for _ in 0..each(0..=4) { _ = output("migrate step --batch 1") }
+  with_scene(money_retype.at_each_step(), () => {
     status = output("status")
     expect output("compact") == ""
     expect (output("status"), output("list")) == (status, sample_listing)
@@ -253,7 +246,7 @@ const first_log: [u8] = embed "samples/first.log"
 const first_end: [u8] = embed "samples/first.end"
 
 test "a folder that the first version wrote is read, and its migration resumed" with scenarios {
-  scenarios.run(main, autostart: false, () => {
+  with_empty_machine(() => {
     write_file("db/awards.log", first_log)
     write_file("db/awards.end", first_end)
     expect output("status") == """
@@ -287,7 +280,7 @@ const compacted_end: [u8] = embed "samples/compacted.end"
 
 test "a folder that the second version compacted is read, and guarded from its next write on"
     with scenarios {
-  scenarios.run(main, autostart: false, () => {
+  with_empty_machine(() => {
     write_file("db/awards.log", compacted_log)
     write_file("db/awards.end", compacted_end)
     expect output("list") == "id,amount\nA1,5\n"
@@ -300,7 +293,7 @@ test "a folder that the second version compacted is read, and guarded from its n
 
 test "every command does the same however the folder's name ends" with scenarios {
   folder = "db{each("/.", "/", "/./")}{each("", "/.")}"
-  scenarios.run(main, autostart: false, () => {
+  with_empty_machine(() => {
     write_file("rows.csv", "id,due\nA2,3/4/2027\n")
     write_file("set.csv", "id,old:due,new:due,result\nA2,3/4/2027,2027-01-02,set\n")
     edits = ["init due:text", "put A1", "get A1", "delete A1", "import rows.csv", "compact"]
@@ -317,7 +310,7 @@ test "every command does the same however the folder's name ends" with scenarios
 }
 
 test "a malformed command line exits with 2" with scenarios {
-  with_sample(() => {
+  with_scene(sample, () => {
     for arguments in ["init", "init amount:float", "put A1 amount", "get", "frobnicate"] {
       expect awards(arguments).exit_code == 2
     }
@@ -329,7 +322,7 @@ test "a malformed command line exits with 2" with scenarios {
 }
 
 test "a damaged log exits with 3" with scenarios {
-  with_sample(() => {
+  with_scene(sample, () => {
     var file = read_file_bytes("db/awards.log") else panic("init made it")
     file[40] ^= 1
     write_file("db/awards.log", file)
@@ -339,7 +332,7 @@ test "a damaged log exits with 3" with scenarios {
 }
 
 test "no command takes a log that has lost its end for an earlier register" with scenarios {
-  with_sample(() => {
+  with_scene(sample, () => {
     earlier = read_file_bytes("db/awards.log") else panic("init made it")
     _ = output("migrate retype amount:money")
     write_file("db/awards.log", earlier)
@@ -354,7 +347,7 @@ test "no command takes a log that has lost its end for an earlier register" with
 }
 
 test "a log from before a compaction isn't taken for the current one" with scenarios {
-  with_sample(() => {
+  with_scene(sample, () => {
     earlier = read_file_bytes("db/awards.log") else panic("init made it")
     _ = output("compact")
     _ = output("put A3 amount=3")
@@ -366,7 +359,7 @@ test "a log from before a compaction isn't taken for the current one" with scena
 }
 
 test "a lost log is reported, and isn't replaced by an empty one" with scenarios {
-  scenarios.run(main, autostart: false, () => {
+  with_empty_machine(() => {
     write_file("db/awards.end", "")
     expect awards(each("list", "put A1", "init amount:money"))
       == CommandResult { exit_code: 3, stderr: "awards: awards.log in db is missing\n" }
@@ -375,7 +368,7 @@ test "a lost log is reported, and isn't replaced by an empty one" with scenarios
 }
 
 test "a reader that goes away ends the tool with 141" with scenarios {
-  with_sample(() => {
+  with_scene(sample, () => {
     process = start_command("db list")
     process.close_output()
     expect process.wait_for_exit(1m) == 141

@@ -1,13 +1,10 @@
 // Commands that are given a migration's number, through the real main.
 import tasks
 import server/scenarios { CommandResult, read_file_bytes, run_command, write_file }
-import ./helpers { awards, create_sample, output, refusal }
-import ./main as tool
+import ./helpers { awards, money_retype, output, refusal, sample, with_empty_machine, with_scene }
 
 test "a run that's repeated with its number leaves the next migration alone" with scenarios {
-  scenarios.run(tool.main, autostart: false, () => {
-    create_sample()
-    _ = output("migrate retype amount:money")
+  with_scene(money_retype, () => {
     _ = output("migrate run")
     _ = output("migrate split recipient last:text first:text --on ', '")
     status = output("status")
@@ -35,7 +32,7 @@ test "a number that isn't under way changes nothing, and an ended one answers as
   has_next: Bool,
   action: Action,
 ) with scenarios {
-  scenarios.run(tool.main, autostart: false, () => {
+  with_empty_machine(() => {
     _ = output("init title:text")
     var answers = List<CommandResult>()
     for at, switches in endings {
@@ -61,8 +58,7 @@ test "a number that isn't under way changes nothing, and an ended one answers as
 
 test "the number that's under way makes no difference" with scenarios {
   (action, switches, steps) = (each(Action.all), each(false, true), each(0, 3))
-  scenarios.run(tool.main, autostart: false, () => {
-    create_sample()
+  with_scene(sample, () => {
     _ = output("migrate add due:date")
     end_migration(switches)
     _ = output("migrate retype amount:money")
@@ -76,7 +72,7 @@ test "the number that's under way makes no difference" with scenarios {
 
 test "a command that races the end of its migration leaves the next one alone" with scenarios {
   action = each(Action.all)
-  scenarios.run(tool.main, autostart: false, () => {
+  with_empty_machine(() => {
     _ = output("init amount:text")
     _ = output("migrate retype amount:money")
     _ = simulate(
@@ -96,8 +92,7 @@ test "a command that races the end of its migration leaves the next one alone" w
 
 test "anything but a positive whole number exits with 2" with scenarios {
   action = each(Action.all)
-  scenarios.run(tool.main, autostart: false, () => {
-    create_sample()
+  with_scene(sample, () => {
     _ = output("migrate add due:date")
     for number in ["", "''", "0", "00", "-1", "+1", "1.0", "1x", "one", "' 1'"] {
       expect (number, awards("{action.arguments} --migration {number}").exit_code) == (number, 2)

@@ -1,32 +1,28 @@
 // Reviews and corrections, through the real main.
 import server/scenarios { CommandResult, read_file_bytes, run_command, write_file }
-import ./helpers { awards, create_sample, output, refusal }
-import ./main as tool
+import ./helpers {
+  Scene, awards, money_retype, output, refusal, sample, with_empty_machine, with_scene,
+}
 import ./values { Kind }
 
-const names = "id,pi,amount\nA3,UNICEF,300\nA1,Ann Lee,100\nA2,Mary Jo Baker,200\n"
-const split_header = "id,old:pi,new:first,new:last,result\n"
-
-// From hidden, through each record's backfill, to where only the switch is left.
-const last_step = 5
-
-// Sets up three names, with a split of them that has taken this many steps of one record.
-fn with_split(steps: Int, scene: fn()) {
-  scenarios.run(tool.main, autostart: false, () => {
-    _ = output("init pi:text amount:money")
-    expect run_command("db import -", input: names).exit_code == 0
-    _ = output("migrate split pi first:text last:text --on ' '")
-    for _ in 0..steps { _ = output("migrate step --batch 1") }
-    scene()
-  })
+const name_split = Scene {
+  columns: "pi:text amount:money",
+  records: [
+    "A3 pi=UNICEF amount=300",
+    "A1 'pi=Ann Lee' amount=100",
+    "A2 'pi=Mary Jo Baker' amount=200",
+  ],
+  migrate: ["split pi first:text last:text --on ' '"],
 }
+
+const split_header = "id,old:pi,new:first,new:last,result\n"
 
 fn saved_files() -> List<List<u8>?> {
   [read_file_bytes("db/awards.log"), read_file_bytes("db/awards.end")]
 }
 
 test "a review shows the same at every stage, and changes nothing" with scenarios {
-  with_split(each(0..=last_step), () => {
+  with_scene(name_split.at_each_step(), () => {
     before = saved_files()
     stuck = "A2,Mary Jo Baker,,,stuck\nA3,UNICEF,,,stuck\n"
     expect output("migrate review") == "{split_header}A1,Ann Lee,Ann,Lee,converts\n{stuck}"
@@ -36,10 +32,7 @@ test "a review shows the same at every stage, and changes nothing" with scenario
 }
 
 test "a review of a retype shows the latest edits, quoted as list would" with scenarios {
-  scenarios.run(tool.main, autostart: false, () => {
-    create_sample()
-    _ = output("migrate retype amount:money")
-    for _ in 0..each(0..=4) { _ = output("migrate step --batch 1") }
+  with_scene(money_retype.at_each_step(), () => {
     _ = output("put A2 amount=")
     heading = "id,old:amount,new:amount,result\n"
     expect output("migrate review") == "{heading}A1,\"$1,200.5\",1200.50,converts\nA2,,,converts\n"
@@ -49,8 +42,7 @@ test "a review of a retype shows the latest edits, quoted as list would" with sc
 
 test "only a retype or a split that's under way can be reviewed or corrected" with scenarios {
   command = "migrate {each("review", "review --stuck", "correct A1 amount=1", "uncorrect A1", "load all.csv")}"
-  scenarios.run(tool.main, autostart: false, () => {
-    create_sample()
+  with_scene(sample, () => {
     write_file("all.csv", "id,old:amount,new:amount,result\n")
     expect awards(command) == refusal("no migration is under way")
     _ = output("migrate add due:date")
@@ -84,7 +76,7 @@ const corrected_listing = """
 
 test "corrections made at any stage are unseen until the switch, and don't hold it off"
     with scenarios {
-  with_split(each(0..=last_step), () => {
+  with_scene(name_split.at_each_step(), () => {
     listing = output("list")
     correct_stuck_names()
     expect row_of("A2") == "A2,Mary Jo Baker,Mary Jo,Baker,corrected"
@@ -100,7 +92,7 @@ test "corrections made at any stage are unseen until the switch, and don't hold 
 }
 
 test "any record's correction can be replaced, and then dropped" with scenarios {
-  with_split(each(0..=last_step), () => {
+  with_scene(name_split.at_each_step(), () => {
     (id, before) = (each("A1", "A2"), output("migrate review"))
     _ = output("migrate correct {id} first=a last=b")
     _ = output("migrate correct {id} first= last=")
@@ -114,7 +106,7 @@ test "any record's correction can be replaced, and then dropped" with scenarios 
 
 test "a correction has to be for a record, and name each new column once and no other"
     with scenarios {
-  with_split(0, () => {
+  with_scene(name_split, () => {
     before = saved_files()
     expect awards("migrate correct A9 first=a last=b") == refusal("there's no record A9")
     expect awards("migrate correct A2") == refusal("a correction has to give first too")
@@ -130,9 +122,7 @@ test "a correction has to be for a record, and name each new column once and no 
 }
 
 test "a correction is read by the new type" with scenarios {
-  scenarios.run(tool.main, autostart: false, () => {
-    create_sample()
-    _ = output("migrate retype amount:money")
+  with_scene(money_retype, () => {
     expect awards("migrate correct A2 amount=TBD")
       == refusal(`amount of A2 has to be an amount such as 1200.50, not "TBD"`)
     _ = output("migrate correct A2 'amount=$8,000'")
@@ -146,7 +136,7 @@ fn dropped(id: Str) -> Text {
 
 test "only an edit that changes the source value drops a correction, and it names the record"
     with scenarios {
-  with_split(each(0..=last_step), () => {
+  with_scene(name_split.at_each_step(), () => {
     correct_stuck_names()
     _ = output("put A2 amount=250")
     _ = output("put A2 'pi=Mary Jo Baker'")
@@ -161,7 +151,7 @@ test "only an edit that changes the source value drops a correction, and it name
 }
 
 test "an edit that drops a correction and won't convert says both" with scenarios {
-  with_split(last_step, () => {
+  with_scene(name_split.after_steps(name_split.last_step()), () => {
     correct_stuck_names()
     stuck = `awards: saved, but record A3 won't convert: "Oxfam" has 1 part, not 2`
     expect awards("put A3 pi=Oxfam") == CommandResult { stderr: "{dropped("A3")}{stuck}\n" }
@@ -169,7 +159,7 @@ test "an edit that drops a correction and won't convert says both" with scenario
 }
 
 test "a delete drops its record's correction, and a rollback drops them all" with scenarios {
-  with_split(each(0..=last_step), () => {
+  with_scene(name_split.at_each_step(), () => {
     before = output("migrate review")
     correct_stuck_names()
     _ = output("delete A3")
@@ -186,7 +176,7 @@ const splitting_log: [u8] = embed "samples/splitting.log"
 const splitting_end: [u8] = embed "samples/splitting.end"
 
 test "a migration that began before there were corrections can be corrected" with scenarios {
-  scenarios.run(tool.main, autostart: false, () => {
+  with_empty_machine(() => {
     write_file("db/awards.log", splitting_log)
     write_file("db/awards.end", splitting_end)
     expect output("migrate review --stuck")
@@ -204,7 +194,7 @@ fn skipped(id: Str, reason: Str) -> Text {
 }
 
 test "a sheet is worked on while a colleague edits" with scenarios {
-  scenarios.run(tool.main, autostart: false, () => {
+  with_empty_machine(() => {
     _ = output("init pi:text amount:money")
     write_file(
       "awards.csv",
@@ -276,7 +266,7 @@ test "a sheet is worked on while a colleague edits" with scenarios {
 }
 
 test "loading an untouched review changes nothing" with scenarios {
-  with_split(each(0..=last_step), () => {
+  with_scene(name_split.at_each_step(), () => {
     _ = output("migrate correct A2 first=a last=b")
     write_file("all.csv", output("migrate review"))
     _ = output("migrate uncorrect A2")
@@ -293,7 +283,7 @@ test "loading an untouched review changes nothing" with scenarios {
 
 test "a set row replaces a correction, even with blanks, in a file as a spreadsheet saves it"
     with scenarios {
-  with_split(each(0..=last_step), () => {
+  with_scene(name_split.at_each_step(), () => {
     correct_stuck_names()
     rows = "A3,UNICEF,,,set\nA2,Mary Jo Baker,x,y,corrected\nA1,Ann Lee,x,y,converts\n"
     expect load_text("\u{feff}{split_header}{rows}".replace("\n", "\r\n")) == CommandResult {
@@ -307,7 +297,7 @@ test "a set row replaces a correction, even with blanks, in a file as a spreadsh
 }
 
 test "any source value survives the trip through a review" (source: Text) with scenarios {
-  with_split(0, () => {
+  with_scene(name_split, () => {
     cell = "\"{source.replace("\"", "\"\"")}\""
     expect run_command("db import -", input: "id,pi\nA3,{cell}\n").exit_code == 0
     review = output("migrate review")
@@ -316,21 +306,17 @@ test "any source value survives the trip through a review" (source: Text) with s
   })
 }
 
-// Sets up a retype of two amounts to whole numbers, of which A1's is stuck.
-fn with_retype(scene: fn()) {
-  scenarios.run(tool.main, autostart: false, () => {
-    _ = output("init amount:money")
-    _ = output("put A1 amount=1.5")
-    _ = output("put A2 amount=2")
-    _ = output("migrate retype amount:integer")
-    scene()
-  })
+// A1's amount is stuck.
+const integer_retype = Scene {
+  columns: "amount:money",
+  records: ["A1 amount=1.5", "A2 amount=2"],
+  migrate: ["retype amount:integer"],
 }
 
 const retype_header = "id,old:amount,new:amount,result\n"
 
 test "an old cell has to be exactly what list would print" with scenarios {
-  with_retype(() => {
+  with_scene(integer_retype, () => {
     expect load_text("{retype_header}A1,{each("1.5", "$1.50", "1.50 ", "")},2,stuck\n")
       == CommandResult {
         stdout: "corrected 0, passed over 0, out of date 1\n",
@@ -342,7 +328,7 @@ test "an old cell has to be exactly what list would print" with scenarios {
 }
 
 test "a file with one bad row is refused whole, even if the row is out of date" with scenarios {
-  with_retype(() => {
+  with_scene(integer_retype, () => {
     (before, good) = (saved_files(), "{retype_header}A1,1.50,2,stuck\nA8,1,1,set\n")
     expect load_text("{good}A1,1.50,,stuck\n")
       == refusal("the file can't be loaded: line 4 repeats the id A1")
@@ -375,7 +361,7 @@ test "a file with one bad row is refused whole, even if the row is out of date" 
 
 test "of a file's faults, a malformed row is named first, and then one that's out of date"
     with scenarios {
-  with_retype(() => {
+  with_scene(integer_retype, () => {
     misfits = "{retype_header}A1,1.50,one,set\nA9,2.00,two,set\n"
     expect load_text("{misfits},,,stuck\n") == refusal("the file can't be loaded: line 4 has no id")
     expect load_text(misfits)
@@ -384,7 +370,7 @@ test "of a file's faults, a malformed row is named first, and then one that's ou
 }
 
 test "a file whose header isn't this review's is refused" with scenarios {
-  with_split(0, () => {
+  with_scene(name_split, () => {
     for header in [
       retype_header,
       "id,old:pi,new:last,new:first,result\n",
@@ -405,7 +391,7 @@ fn differs(id: Str) -> Text {
 }
 
 test "a saved review names the corrections that a rollback dropped" with scenarios {
-  with_split(0, () => {
+  with_scene(name_split, () => {
     _ = output("put A1 'pi=Food Bank'")
     _ = output("migrate correct A1 first= 'last=Food Bank'")
     saved = output("migrate review")
@@ -448,7 +434,7 @@ test "a row that's passed over is named exactly if it's current, and marking it 
   new: NewCells,
   says_converts: Bool,
 ) with scenarios {
-  scenarios.run(tool.main, autostart: false, () => {
+  with_empty_machine(() => {
     _ = output("init cost:text")
     _ = output("put A1 'cost={source.text}'")
     _ = output("migrate split cost item:text amount:money --on ';'")
@@ -470,7 +456,7 @@ test "a row that's passed over is named exactly if it's current, and marking it 
 }
 
 test "a stray space in a stuck row leaves its record stuck" with scenarios {
-  with_split(0, () => {
+  with_scene(name_split, () => {
     expect load_text("{split_header}A2,Mary Jo Baker, ,,stuck\n")
       == CommandResult { stdout: "corrected 0, passed over 1, out of date 0\n" }
     expect row_of("A2") == "A2,Mary Jo Baker,,,stuck"
@@ -478,7 +464,7 @@ test "a stray space in a stuck row leaves its record stuck" with scenarios {
 }
 
 test "any other unseen character in a stuck row asks for a correction" with scenarios {
-  with_split(0, () => {
+  with_scene(name_split, () => {
     row = "A2,Mary Jo Baker,{each("\u{202f}", "\u{200b}")},"
     expect load_text("{split_header}{row},stuck\n")
       == CommandResult { stdout: "corrected 1, passed over 0, out of date 0\n" }
@@ -499,7 +485,7 @@ test "a stuck row that looks empty changes nothing, whatever the columns' types"
   second: List<Gap>,
   kinds: (Kind, Kind),
 ) with scenarios {
-  scenarios.run(tool.main, autostart: false, () => {
+  with_empty_machine(() => {
     _ = output("init pi:text")
     _ = output("put A1 pi=UNICEF")
     _ = output("migrate split pi first:{kinds.0.name} last:{kinds.1.name} --on ' '")
@@ -512,7 +498,7 @@ test "a stuck row that looks empty changes nothing, whatever the columns' types"
 
 test "a row that's set, or has anything else in it, keeps its spaces" (gaps: List<Gap>)
     with scenarios {
-  with_split(0, () => {
+  with_scene(name_split, () => {
     gap = spaces(gaps)
     (blank, filled) = ("A2,Mary Jo Baker,{gap},", "A3,UNICEF,{gap},{gap}à{gap}")
     expect load_text("{split_header}{blank},set\n{filled},stuck\n")

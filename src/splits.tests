@@ -1,7 +1,6 @@
 // Splits of values that read as one number, through the real main.
 import server/scenarios { CommandResult, run_command, write_file }
-import ./helpers { awards, output, refusal }
-import ./main as tool
+import ./helpers { awards, output, refusal, with_empty_machine }
 
 fn stuck_line(id: Str, text: Str) -> Text {
   "record {id} won't convert: \"{text}\" reads as one number\n"
@@ -9,7 +8,7 @@ fn stuck_line(id: Str, text: Str) -> Text {
 
 test "one number holds off a split until it's edited or corrected" with scenarios {
   (text, separator, kind) = each(("$1,200", ",", "money"), ("-50", "-", "integer"))
-  scenarios.run(tool.main, autostart: false, () => {
+  with_empty_machine(() => {
     _ = output("init both:text")
     _ = output("put A1 'both={text}'")
     _ = output("migrate split both a:{kind} b:{kind} --on {separator}")
@@ -33,7 +32,7 @@ const cutting_end: [u8] = embed "samples/cutting.end"
 
 test "a split that an earlier version backfilled is held off, and one that it switched stays"
     with scenarios {
-  scenarios.run(tool.main, autostart: false, () => {
+  with_empty_machine(() => {
     write_file("db/awards.log", cutting_log)
     write_file("db/awards.end", cutting_end)
     if each(false, true) { _ = output("compact") }
@@ -81,7 +80,7 @@ test "a split that an earlier version backfilled is held off, and one that it sw
 }
 
 test "costs are imported, split on a comma, and worked on in a review" with scenarios {
-  scenarios.run(tool.main, autostart: false, () => {
+  with_empty_machine(() => {
     _ = output("init costs:text")
     costs = """
       id,costs
