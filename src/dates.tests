@@ -1,6 +1,8 @@
 // Slash dates, through the real main.
 import server/scenarios { CommandResult, read_file_bytes, run_command, write_file }
-import ./helpers { Scene, awards, output, refusal, with_empty_machine, with_scene }
+import ./helpers {
+  Scene, awards, not_a_date, output, refusal, stuck_line, with_empty_machine, with_scene,
+}
 
 const date_retype = Scene {
   columns: "awarded:text",
@@ -9,10 +11,6 @@ const date_retype = Scene {
 }
 
 const header = "id,old:awarded,new:awarded,result\n"
-
-fn stuck_line(id: Str, text: Str) -> Text {
-  "record {id} won't convert: \"{text}\" isn't a date such as 2027-03-04\n"
-}
 
 test "a trial sheet's slash dates convert if they're real days in the order that's given"
     with scenarios {
@@ -96,7 +94,7 @@ test "a record that a new order doesn't suit holds off a switch that was ready" 
     _ = output("migrate dates dmy")
     expect output("migrate run --no-switch").ends_with("ready to switch\n")
     expect output("migrate dates mdy") == ""
-    stuck = stuck_line("A2", "13/4/2027")
+    stuck = stuck_line("A2", "13/4/2027", not_a_date)
     expect output("status").ends_with("progress: 2 of 2 records\ndates: mdy\n{stuck}")
     expect awards("migrate run") == CommandResult {
       exit_code: 4,
@@ -110,7 +108,7 @@ test "an edit of the source follows the order, and a correction outlasts it" wit
     _ = output("migrate correct A1 awarded=2020-01-02")
     for order in ["dmy", "mdy"] { _ = output("migrate dates {order}") }
     expect awards("put A2 awarded=14/4/2027")
-      == CommandResult { stderr: "awards: saved, but {stuck_line("A2", "14/4/2027")}" }
+      == CommandResult { stderr: "awards: saved, but {stuck_line("A2", "14/4/2027", not_a_date)}" }
     _ = output("put A2 awarded=4/14/2027")
     _ = output("migrate run")
     expect output("list") == "id,awarded\nA1,2020-01-02\nA2,2027-04-14\n"
@@ -190,7 +188,7 @@ test "a migration that began before there were orders has none, and can be given
   with_empty_machine(() => {
     write_file("db/awards.log", retyping_log)
     write_file("db/awards.end", retyping_end)
-    stuck = stuck_line("A1", "3/4/2027") + stuck_line("A3", "13/4/2027")
+    stuck = stuck_line("A1", "3/4/2027", not_a_date) + stuck_line("A3", "13/4/2027", not_a_date)
     expect output("status").ends_with("progress: 3 of 4 records\n{stuck}")
     _ = output("migrate dates dmy")
     expect output("migrate run") == "progress: 4 of 4 records\nswitched\n"

@@ -2,6 +2,7 @@
 // register in the folder db.
 import server/scenarios { CommandResult, run_command }
 import ./main as tool
+import ./register { Field, Register, Request }
 
 pub fn awards(arguments: Str) -> CommandResult { run_command("db {arguments}") }
 
@@ -15,6 +16,13 @@ pub fn output(arguments: Str) -> Text {
 pub fn refusal(message: Str) -> CommandResult {
   CommandResult { exit_code: 1, stderr: "awards: {message}\n" }
 }
+
+pub fn stuck_line(id: Str, text: Str, reason: Str) -> Text {
+  "record {id} won't convert: \"{text}\" {reason}\n"
+}
+
+pub const not_a_date = "isn't a date such as 2027-03-04"
+pub const one_number = "reads as one number"
 
 // A register for a test to start from, as the commands that make it.
 pub data Scene {
@@ -58,3 +66,6 @@ pub const sample = Scene {
 pub const sample_listing = "id,recipient,amount\nA1,\"Lee, Ann\",\"$1,200.5\"\nA2,\"Roy, Bo\",80\n"
 
 pub const money_retype = sample.after_migrate("retype amount:money")
+
+// For tests of a register in memory.
+pub fn set_amount(id: Str, text: Str) -> Request { :put(id, [Field { name: "amount", text }]) }

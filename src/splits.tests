@@ -1,10 +1,6 @@
 // Splits of values that read as one number, through the real main.
 import server/scenarios { CommandResult, run_command, write_file }
-import ./helpers { awards, output, refusal, with_empty_machine }
-
-fn stuck_line(id: Str, text: Str) -> Text {
-  "record {id} won't convert: \"{text}\" reads as one number\n"
-}
+import ./helpers { awards, one_number, output, refusal, stuck_line, with_empty_machine }
 
 test "one number holds off a split until it's edited or corrected" with scenarios {
   (text, separator, kind) = each(("$1,200", ",", "money"), ("-50", "-", "integer"))
@@ -15,9 +11,9 @@ test "one number holds off a split until it's edited or corrected" with scenario
     outcome = awards("migrate run")
     expect outcome.exit_code == 4
     expect outcome.stderr
-      == "awards: {stuck_line("A1", text)}awards: the switch is held off by 1 record\n"
+      == "awards: {stuck_line("A1", text, one_number)}awards: the switch is held off by 1 record\n"
     expect awards("put A2 'both={text}'")
-      == CommandResult { stderr: "awards: saved, but {stuck_line("A2", text)}" }
+      == CommandResult { stderr: "awards: saved, but {stuck_line("A2", text, one_number)}" }
     _ = output("put A1 both=10{separator}20")
     _ = output("migrate correct A2 a=1 b=200")
     expect output("migrate run") == "switched\n"
@@ -54,7 +50,8 @@ test "a split that an earlier version backfilled is held off, and one that it sw
 
       """
 
-    (first, second) = (stuck_line("A1", "$1,200"), stuck_line("A2", "500,250"))
+    (first, second) =
+      (stuck_line("A1", "$1,200", one_number), stuck_line("A2", "500,250", one_number))
     expect output("status").ends_with("progress: 4 of 4 records\n{first}{second}")
     for command in ["run", "run --no-switch", "step"] {
       expect awards("migrate {command}") == CommandResult {
@@ -64,7 +61,7 @@ test "a split that an earlier version backfilled is held off, and one that it sw
     }
 
     _ = output("migrate uncorrect A4")
-    expect output("status").ends_with(stuck_line("A4", "75"))
+    expect output("status").ends_with(stuck_line("A4", "75", one_number))
     _ = output("delete A4")
     _ = output("put A1 costs=1200,0")
     _ = output("migrate correct A2 direct=500 indirect=250")
