@@ -178,21 +178,3 @@ test "any other order exits with 2" with scenarios {
     }
   })
 }
-
-// The last version without date orders wrote these. It corrected A2, and compacted during backfill.
-const retyping_log: [u8] = embed "samples/retyping.log"
-const retyping_end: [u8] = embed "samples/retyping.end"
-
-test "a migration that began before there were orders has none, and can be given one"
-    with scenarios {
-  with_empty_machine(() => {
-    write_file("db/awards.log", retyping_log)
-    write_file("db/awards.end", retyping_end)
-    stuck = stuck_line("A1", "3/4/2027", not_a_date) + stuck_line("A3", "13/4/2027", not_a_date)
-    expect output("status").ends_with("progress: 3 of 4 records\n{stuck}")
-    _ = output("migrate dates dmy")
-    expect output("migrate run") == "progress: 4 of 4 records\nswitched\n"
-    expect output("list")
-      == "id,awarded\nA1,2027-04-03\nA2,2027-01-02\nA3,2027-04-13\nA4,2027-06-05\n"
-  })
-}

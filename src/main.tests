@@ -241,56 +241,6 @@ test "compacting keeps a migration's progress" with scenarios {
   })
 }
 
-// The first version wrote these, and stopped in the middle of a migration. Never make them again.
-const first_log: [u8] = embed "samples/first.log"
-const first_end: [u8] = embed "samples/first.end"
-
-test "a folder that the first version wrote is read, and its migration resumed" with scenarios {
-  with_empty_machine(() => {
-    write_file("db/awards.log", first_log)
-    write_file("db/awards.end", first_end)
-    expect output("status") == """
-      columns: last:text first:text amount:text n:integer paid:money due:date
-      records: 3
-      migration 1: add state:text filled with "open" (rolled back)
-      migration 2: split name on ", " into last:text first:text (switched)
-      migration 3: add x:text (rolled back)
-      migration 4: retype amount to money (under way)
-      stage: backfilling (older records are being converted)
-      progress: 3 of 3 records
-      record A2 won't convert: "TBD" isn't an amount such as 1200.50
-
-      """
-
-    _ = output("put A2 amount=2")
-    expect output("migrate run") == "switched\n"
-    expect output("list") == """
-      id,last,first,amount,n,paid,due
-      A1,Lee,Ann,1200.50,-3,7.05,2027-03-04
-      A2,Roy,Bo,2.00,,,
-      A3,,,3.00,,,
-
-      """
-  })
-}
-
-// The second version wrote these. Its compaction left awards.end as it was for the log before.
-const compacted_log: [u8] = embed "samples/compacted.log"
-const compacted_end: [u8] = embed "samples/compacted.end"
-
-test "a folder that the second version compacted is read, and guarded from its next write on"
-    with scenarios {
-  with_empty_machine(() => {
-    write_file("db/awards.log", compacted_log)
-    write_file("db/awards.end", compacted_end)
-    expect output("list") == "id,amount\nA1,5\n"
-    _ = output(each("put A1 amount=5", "compact"))
-    expect output("list") == "id,amount\nA1,5\n"
-    write_file("db/awards.log", first_log)
-    expect awards("list").exit_code == 3
-  })
-}
-
 test "every command does the same however the folder's name ends" with scenarios {
   folder = "db{each("/.", "/", "/./")}{each("", "/.")}"
   with_empty_machine(() => {

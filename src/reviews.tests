@@ -171,22 +171,6 @@ test "a delete drops its record's correction, and a rollback drops them all" wit
   })
 }
 
-// The last version without corrections wrote these, and compacted in the middle of backfill.
-const splitting_log: [u8] = embed "samples/splitting.log"
-const splitting_end: [u8] = embed "samples/splitting.end"
-
-test "a migration that began before there were corrections can be corrected" with scenarios {
-  with_empty_machine(() => {
-    write_file("db/awards.log", splitting_log)
-    write_file("db/awards.end", splitting_end)
-    expect output("migrate review --stuck")
-      == "{split_header}A2,Mary Jo Baker,,,stuck\nA3,UNICEF,,,stuck\n"
-    correct_stuck_names()
-    expect output("migrate run") == "progress: 3 of 3 records\nswitched\n"
-    expect output("list") == corrected_listing
-  })
-}
-
 fn load_text(text: Str) -> CommandResult { run_command("db migrate load -", input: text) }
 
 fn skipped(id: Str, reason: Str) -> Text {

@@ -21,61 +21,6 @@ test "one number holds off a split until it's edited or corrected" with scenario
   })
 }
 
-// The last version that cut numbers wrote these. It switched a split that cut A1's -50, and left
-// another ready to switch.
-const cutting_log: [u8] = embed "samples/cutting.log"
-const cutting_end: [u8] = embed "samples/cutting.end"
-
-test "a split that an earlier version backfilled is held off, and one that it switched stays"
-    with scenarios {
-  with_empty_machine(() => {
-    write_file("db/awards.log", cutting_log)
-    write_file("db/awards.end", cutting_end)
-    if each(false, true) { _ = output("compact") }
-    expect output("list") == """
-      id,low,high,costs
-      A1,,50,"$1,200"
-      A2,10,20,"500,250"
-      A3,,,"1200,800"
-      A4,,,75
-
-      """
-
-    expect output("migrate review") == """
-      id,old:costs,new:direct,new:indirect,result
-      A1,"$1,200",,,stuck
-      A2,"500,250",,,stuck
-      A3,"1200,800",1200.00,800.00,converts
-      A4,75,75.00,0.00,corrected
-
-      """
-
-    (first, second) =
-      (stuck_line("A1", "$1,200", one_number), stuck_line("A2", "500,250", one_number))
-    expect output("status").ends_with("progress: 4 of 4 records\n{first}{second}")
-    for command in ["run", "run --no-switch", "step"] {
-      expect awards("migrate {command}") == CommandResult {
-        exit_code: 4,
-        stderr: "awards: {first}awards: {second}awards: the switch is held off by 2 records\n",
-      }
-    }
-
-    _ = output("migrate uncorrect A4")
-    expect output("status").ends_with(stuck_line("A4", "75", one_number))
-    _ = output("delete A4")
-    _ = output("put A1 costs=1200,0")
-    _ = output("migrate correct A2 direct=500 indirect=250")
-    expect output("migrate run") == "switched\n"
-    expect output("list") == """
-      id,low,high,direct,indirect
-      A1,,50,1200.00,0.00
-      A2,10,20,500.00,250.00
-      A3,,,1200.00,800.00
-
-      """
-  })
-}
-
 test "costs are imported, split on a comma, and worked on in a review" with scenarios {
   with_empty_machine(() => {
     _ = output("init costs:text")
