@@ -30,6 +30,9 @@ pub table Outcome | label: Str {
 
 pub data EndedMigration { plan: Plan, outcome: Outcome }
 
+// What's known of a record's new values. It's pending until it has a draft or a correction.
+pub type Verdict = converts([Value]) | corrected([Value]) | stuck(Problem) | pending
+
 // What the switch would give a record, as things stand.
 pub type Preview = converts(List<Value>) | corrected(List<Value>) | stuck
 
@@ -79,33 +82,43 @@ pub fn Migration.spliced<T: Copy>(self, row: [T], new: [T]) -> List<T> {
   row[..@start] + new + row[@end..]
 }
 
-// The record's new values, if it has been corrected or has a draft that converted.
+// The one place that decides whether a record holds off the switch.
+//
+// An earlier version may have saved a draft that cuts a number, so the rule on one number is asked
+// again here, and overrules the draft. The draft itself is left as it is, since the log may go on
+// to a switch that used it.
+pub fn Migration.verdict(self, id: Str, cells: [Value]) -> Verdict {
+  if @corrections.get(id) is some(new) { return :corrected(new) }
+  draft = @drafts.get(id) else return :pending
+  if @one_number_problem(cells) is some(problem) { return :stuck(problem) }
+  match draft {
+    :converted(new) => :converts(new)
+    :stuck(problem) => :stuck(problem)
+  }
+}
+
+pub fn Migration.one_number_problem(self, cells: [Value]) -> Problem? {
+  @plan.one_number_problem(try cells.get(@start))
+}
+
+// The verdict, with a pending record converted as backfill would do it.
+pub fn Migration.preview(self, id: Str, cells: [Value]) -> Preview {
+  match @verdict(id, cells) {
+    :converts(new) => :converts(new)
+    :corrected(new) => :corrected(new)
+    :stuck(_) => :stuck
+    :pending => if @draft_for(cells) is :converted(new) { :converts(new) } else { :stuck }
+  }
+}
+
+// The values that a switch gives the record: its correction, or else its draft if that converted.
+//
+// This returns even a draft that `verdict` overrules. It has to, since a switch that an earlier
+// version saved is replayed with the drafts that it used. A new switch never uses such a draft,
+// because `Register.check_ready` holds it off while any verdict is stuck.
 pub fn Migration.new_cells(self, id: Str) -> [Value]? {
   if @corrections.get(id) is some(new) { return new }
   if @drafts.get(id) is some(:converted(new)) { new } else { none }
-}
-
-// Why a record that has a draft won't convert. An earlier version may have saved a draft that cuts
-// a number, so that rule goes by the source value. Such a draft is left as it is, since the log may
-// go on to a switch that used it.
-pub fn Migration.found_problem(self, id: Str, cells: [Value]) -> Problem? {
-  draft = try @drafts.get(id)
-  if @would_cut_number(cells) { return :one_number(cells[@start].spelling()) }
-  if draft is :stuck(problem) { problem } else { none }
-}
-
-pub fn Migration.would_cut_number(self, cells: [Value]) -> Bool {
-  cells.get(@start) is some(source) and @plan.would_cut_number(source)
-}
-
-// A saved draft is what the switch will use, so a record is only converted here if it has none yet.
-pub fn Migration.preview(self, id: Str, cells: [Value]) -> Preview {
-  if @corrections.get(id) is some(new) { return :corrected(new) }
-  if @found_problem(id, cells) is not none { return :stuck }
-  match @drafts.get(id) else @draft_for(cells) {
-    :converted(new) => :converts(new)
-    :stuck(_) => :stuck
-  }
 }
 
 // Converts a record's cells. An added column starts past the last cell, and so has no source.

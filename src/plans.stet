@@ -142,7 +142,7 @@ pub fn Plan.convert(self, value: Value, order: DateOrder?) -> Draft {
     if words.has('/') { order is some(given) and is_slash_date(words, date, given) }
   }
 
-  if @would_cut_number(value) { return :stuck(:one_number(value.spelling())) }
+  if @one_number_problem(value) is some(problem) { return :stuck(problem) }
   match self {
     :add(column, fill) => one_cell(column.kind.read(fill), fill, column.kind)
     :retype(column) => one_cell(retyped(value, column.kind, order), value.spelling(), column.kind)
@@ -150,12 +150,14 @@ pub fn Plan.convert(self, value: Value, order: DateOrder?) -> Draft {
   }
 }
 
-// Numbers are written with commas and a minus sign, so "500,250" may be one amount or two.
-pub fn Plan.would_cut_number(self, value: Value) -> Bool {
-  :split(_, "," | "-", into) = self else return false
-  if value is :empty or not into.any(column => column.kind is :integer | :money) { return false }
+// The rule on one number. Numbers are written with commas and a minus sign, so "500,250" may be one
+// amount or two. Returns none unless this plan might cut the value in that way.
+pub fn Plan.one_number_problem(self, value: Value) -> Problem? {
+  :split(_, "," | "-", into) = self else return none
+  if value is :empty or not into.any(column => column.kind is :integer | :money) { return none }
   text = value.spelling()
-  Kind.integer.read(text) is not none or Kind.money.read(text) is not none
+  if Kind.integer.read(text) is none and Kind.money.read(text) is none { return none }
+  :one_number(text)
 }
 
 fn one_cell(value: Value?, text: Str, kind: Kind) -> Draft {

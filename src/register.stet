@@ -58,7 +58,7 @@ pub spec fn Register.drafts_are_current(self) -> Bool {
   (migration.stage is not :hidden or migration.drafts.is_empty())
     and every id, draft in migration.drafts {
       @records.get(id) is some(cells)
-        and (draft == migration.draft_for(cells) or migration.would_cut_number(cells))
+        and (draft == migration.draft_for(cells) or migration.one_number_problem(cells) is not none)
     }
 }
 
@@ -191,9 +191,12 @@ pub fn Register.is_corrected(self, id: Str) -> Bool {
 pub fn Register.stuck_record(self, id: Str) -> StuckRecord? {
   claim if @drafts_are_current() and not @needs_backfill(id) { result?.problem == @problem_of(id) }
 
-  migration = try @migration
-  if @is_corrected(id) { return none }
-  problem = try migration.found_problem(id, try @records.get(id))
+  @as_stuck(id, try @records.get(id))
+}
+
+// The same, for a caller that already has the record's cells.
+fn Register.as_stuck(self, id: Str, cells: [Value]) -> StuckRecord? {
+  :stuck(problem) = (try @migration).verdict(id, cells) else return none
   StuckRecord { id, problem }
 }
 
@@ -204,7 +207,7 @@ pub fn Register.stuck_records(self) -> List<StuckRecord> {
     if @stuck_record(id) is some(stuck) { result.has(stuck) }
   }
 
-  @records.filter_map((id, _) => @stuck_record(id)).sorted_by(stuck => stuck.id[..])
+  @records.filter_map((id, cells) => @as_stuck(id, cells)).sorted_by(stuck => stuck.id[..])
 }
 
 // Makes the change, and returns the entry to save for it.
@@ -557,10 +560,8 @@ pub fn Register.check_ready(self) {
   migration = @under_way()
   if migration.stage is not :backfilling { fail Refusal.out_of_order }
   if @records.any((id, _) => @needs_backfill(id)) { fail Refusal.out_of_order }
-  is_held_off = @records.any(
-    (id, cells) => migration.found_problem(id, cells) is not none and not @is_corrected(id)
-  )
-  if is_held_off { fail Refusal.held_off(@stuck_records()) }
+  stuck = @stuck_records()
+  if not stuck.is_empty() { fail Refusal.held_off(stuck) }
 }
 
 // What a write of these cells puts in the new columns, once writes are mirrored.
