@@ -1,5 +1,5 @@
 // Turns a CSV file into requests.
-import ./columns { id_name }
+import ./columns as layout { Column, id_name }
 import ./refusals { Refusal }
 import ./register { Field, Request }
 import ./sheets { Sheet }
@@ -10,6 +10,13 @@ pub data Import { names: List<Text>, puts: List<Request> }
 // The header names the id and the columns to set, in any order.
 pub fn parse(file: [u8]) -> Import {
   read_rows(file) catch error { fail Refusal.bad_import(error.reason) }
+}
+
+// A put checks its own fields, but a file with no rows has no puts.
+pub fn Import.check_header(self, columns: [Column]) {
+  for name in @names {
+    if layout.position(columns, name) is none { fail Refusal.no_column(name) }
+  }
 }
 
 fn read_rows(file: [u8]) -> Import {

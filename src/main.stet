@@ -7,14 +7,13 @@ import io
 import system
 import tasks
 import ./arguments { Arguments, Command, MigrateCommand, MigrationNumber }
-import ./columns as layout
 import ./frames { Damaged }
 import ./imports
 import ./plans { Plan }
 import ./refusals { Refusal }
 import ./register { Field, Register, Request }
 import ./reports
-import ./reviews { Load }
+import ./reviews
 import ./runner { Runner, Step }
 import ./store { FolderError, Store }
 
@@ -48,7 +47,7 @@ fn run(folder: Path, command: Command) {
     :init(columns) => store.create(folder, Register(columns.map(argument => argument.column)))
     :put(id, assignments) => put(folder, id, assignments.map(assignment => assignment.field))
     :get(id) => print(reports.record(store.read(folder), id))
-    :delete(id) => edit_records(folder, [:delete(id)])
+    :delete(id) => commit_silently(folder, :delete(id))
     :list => print(reports.listing(store.read(folder)))
     :import_csv(file) => import_csv(folder, io.reader_or_stdin(file.path()).read_all())
     :status => print(reports.status(store.read(folder)))
@@ -60,37 +59,41 @@ fn run(folder: Path, command: Command) {
   }
 }
 
-fn put(folder: Path, id: Str, fields: [Field]) { edit_records(folder, [:put(id, fields)]) }
+fn commit_silently(folder: Path, request: Request) {
+  var opened = store.open(folder)
+  opened.commit(_ => [request])
+}
+
+fn put(folder: Path, id: Str, fields: [Field]) {
+  var opened = store.open(folder)
+  was_corrected =
+    opened.commit_returning(register => ([:put(id, fields)], register.is_corrected(id)))
+  warn_after_put(id, was_corrected, opened.register())
+}
 
 fn import_csv(folder: Path, file: [u8]) {
   imported = imports.parse(file)
-  edit_records(folder, imported.puts, needed_columns: imported.names)
+  var opened = store.open(folder)
+  was_corrected = opened.commit_returning(register => {
+    imported.check_header(register.columns)
+    (imported.puts, imported.puts.map(row => row is :put(id, _) and register.is_corrected(id)))
+  })
+
+  for at, row in imported.puts {
+    if row is :put(id, _) { warn_after_put(id, was_corrected[at], opened.register()) }
+  }
+
   print_line("imported {imported.puts.size.with_noun("record", "records")}")
 }
 
-// An edit that drops a correction or won't convert is saved all the same, and its author hears of
-// it at once.
-fn edit_records(folder: Path, requests: [Request], needed_columns: [Text] = []) {
-  var opened = store.open(folder), was_corrected = List<Bool>()
-  opened.commit(register => {
-    for name in needed_columns {
-      if layout.position(register.columns, name) is none { fail Refusal.no_column(name) }
-    }
-
-    was_corrected = requests.map(request => request is :put(id, _) and register.is_corrected(id))
-    requests
-  })
-
-  for at, request in requests {
-    :put(id, _) = request else continue
-    if was_corrected[at] and not opened.register().is_corrected(id) {
-      warn("saved, but the correction of {id} was dropped, since its source value changed")
-    }
-
-    if opened.register().stuck_record(id) is some(stuck) {
-      warn("saved, but {reports.stuck_line(stuck)}")
-    }
+// A put that drops a correction or won't convert is saved all the same, and its author hears of it
+// at once.
+fn warn_after_put(id: Str, was_corrected: Bool, register: Register) {
+  if was_corrected and not register.is_corrected(id) {
+    warn("saved, but the correction of {id} was dropped, since its source value changed")
   }
+
+  if register.stuck_record(id) is some(stuck) { warn("saved, but {reports.stuck_line(stuck)}") }
 }
 
 fn migrate(folder: Path, action: MigrateCommand) {
@@ -100,12 +103,12 @@ fn migrate(folder: Path, action: MigrateCommand) {
     :split(source, into, options) => {
       begin(folder, :split(source, options.on, into.map(new => new.column)))
     }
-    :dates(order) => edit_records(folder, [:order_dates(order)])
+    :dates(order) => commit_silently(folder, :order_dates(order))
     :review(options) => print(reviews.review(store.read(folder), only_stuck: options.stuck))
     :correct(id, assignments) => {
-      edit_records(folder, [:correct(id, assignments.map(assignment => assignment.field))])
+      commit_silently(folder, :correct(id, assignments.map(assignment => assignment.field)))
     }
-    :uncorrect(id) => edit_records(folder, [:uncorrect(id)])
+    :uncorrect(id) => commit_silently(folder, :uncorrect(id))
     :load(file) => load_review(folder, io.reader_or_stdin(file.path()).read_all())
     :step(options) => {
       var opened = store.open(folder)
@@ -144,28 +147,23 @@ fn begin(folder: Path, plan: Plan) {
 
 // The rows are checked in the same turn as they're saved, so that no edit can come in between.
 fn load_review(folder: Path, file: [u8]) {
-  var opened = store.open(folder), loaded: Load? = none
-  opened.commit(register => {
-    next = reviews.load(register, file)
-    loaded = next
-    next.requests
+  var opened = store.open(folder)
+  load = opened.commit_returning(register => {
+    loaded = reviews.load(register, file)
+    (loaded.requests, loaded)
   })
 
-  load = loaded else panic("a commit that succeeds has chosen its requests")
   for id in load.out_of_date { warn(reports.out_of_date_line(id, opened.register())) }
   for id in load.passed_over.differing { warn(reports.differing_line(id)) }
   print_line(reports.load_line(load))
 }
 
 fn take_step(edit opened: Store, edit stepper: Runner) -> Step {
-  var chosen: Step? = none
-  opened.commit(register => {
+  step = opened.commit_returning(register => {
     next = stepper.next_step(register)
-    chosen = next
-    next.requests()
+    (next.requests(), next)
   })
 
-  step = chosen else panic("a commit that succeeds has chosen its requests")
   print_line(reports.step_line(step, opened.register()))
   step
 }

@@ -320,6 +320,23 @@ pub fn Store.commit<E>(edit self, choose: fn(Register) -> List<Request> fails E)
   @bookmark = log.into_bookmark()
 }
 
+// As `commit`, for a caller that has something to report afterward. `choose` returns a finding
+// along with its requests, and this returns that finding once they're saved.
+pub fn Store.commit_returning<T: Owned, E>(
+  edit self,
+  choose: fn(Register) -> (List<Request>, T) fails E,
+) -> T {
+  // `commit` only takes requests from its closure, so the finding leaves by this variable.
+  var kept: T? = none
+  @commit(register => {
+    (requests, finding) = choose(register)
+    kept = some(finding)
+    requests
+  })
+
+  kept else panic("a commit that succeeds has chosen its requests")
+}
+
 // Replaces the log with a snapshot, which drops old edits and the columns that have been replaced.
 pub fn Store.compact(edit self) {
   claim before io.save(_, _, _) { take_turn returned _ and Replica.check_reaches returned _ }
