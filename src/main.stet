@@ -14,7 +14,7 @@ import ./refusals { Refusal }
 import ./register { Field, Register, Request }
 import ./reports
 import ./reviews
-import ./runner { Runner, Step }
+import ./runner { BatchSize, Runner, Step }
 import ./store { FolderError, Store }
 
 const refused: u8 = 1
@@ -110,19 +110,11 @@ fn migrate(folder: Path, action: MigrateCommand) {
     }
     :uncorrect(id) => commit_silently(folder, :uncorrect(id))
     :load(file) => load_review(folder, io.reader_or_stdin(file.path()).read_all())
-    :step(options) => {
-      var opened = store.open(folder)
-      given = given_number(options.migration)
-      var stepper = Runner(opened.register(), options.batch, may_switch: true, given: given)
-      _ = take_step(edit opened, edit stepper)
-    }
+    :step(options) =>
+      take_steps(folder, options.migration, options.batch, may_switch: true, pace: :one_step)
     :run(options) => {
-      var opened = store.open(folder)
-      (may_switch, given) = (not options.no_switch, given_number(options.migration))
-      var stepper = Runner(opened.register(), options.batch, may_switch, given)
-
-      // The lock has no queue, so without a pause a waiting writer might never get its turn.
-      while not take_step(edit opened, edit stepper).is_last() { _ = tasks.sleep(options.pause) }
+      may_switch = not options.no_switch
+      take_steps(folder, options.migration, options.batch, may_switch, :all_steps(options.pause))
     }
     :rollback(options) => {
       var opened = store.open(folder)
@@ -156,6 +148,23 @@ fn load_review(folder: Path, file: [u8]) {
   for id in load.out_of_date { warn(reports.out_of_date_line(id, opened.register())) }
   for id in load.passed_over.differing { warn(reports.differing_line(id)) }
   print_line(reports.load_line(load))
+}
+
+type Pace = one_step | all_steps(pause: Duration)
+
+fn take_steps(
+  folder: Path,
+  number: MigrationNumber?,
+  batch: BatchSize,
+  may_switch: Bool,
+  pace: Pace,
+) {
+  var opened = store.open(folder)
+  var stepper = Runner(opened.register(), batch, may_switch, given_number(number))
+  while not take_step(edit opened, edit stepper).is_last() and pace is :all_steps(pause) {
+    // The lock has no queue, so without a pause a waiting writer might never get its turn.
+    _ = tasks.sleep(pause)
+  }
 }
 
 fn take_step(edit opened: Store, edit stepper: Runner) -> Step {
