@@ -142,10 +142,10 @@ fn load_review(folder: Path, file: [u8]) {
   var opened = store.open(folder)
   load = opened.commit_returning(register => {
     loaded = reviews.load(register, file)
-    (loaded.requests, loaded)
+    (loaded.asked.requests, loaded)
   })
 
-  for id in load.out_of_date { warn(reports.out_of_date_line(id, opened.register())) }
+  for id in load.asked.out_of_date { warn(reports.out_of_date_line(id, opened.register())) }
   for id in load.passed_over.differing { warn(reports.differing_line(id)) }
   print_line(reports.load_line(load))
 }

@@ -79,9 +79,9 @@ pub fn differing_line(id: Str) -> Text {
 }
 
 pub fn load_line(load: Load) -> Text {
-  corrected = load.requests.size.with_commas()
+  corrected = load.asked.requests.size.with_commas()
   passed_over = load.passed_over.count.with_commas()
-  out_of_date = load.out_of_date.size.with_commas()
+  out_of_date = load.asked.out_of_date.size.with_commas()
   "corrected {corrected}, passed over {passed_over}, out of date {out_of_date}"
 }
 

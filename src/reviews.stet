@@ -1,7 +1,7 @@
 // A review is a CSV file that shows what the switch would give each record. People work on it,
 // and load it again to make corrections.
 import csv
-import ./columns { id_name }
+import ./columns { Column, id_name }
 import ./migrations { Preview }
 import ./plans { Plan }
 import ./refusals { Refusal }
@@ -53,22 +53,72 @@ pub fn review(register: Register, only_stuck: Bool) -> Text {
   writer.take_text()
 }
 
+// A row of a file that's being loaded, as it's written there.
+data Row { id: Str, source: Str, new: [Text], result: Result }
+
 // A row that asks for a correction, with the source value that its author saw.
 data Ask { id: Text, source: Text, fields: List<Field> }
+
+// What becomes of the rows that ask for a correction. Each is in one of the two lists.
+pub data Asked { requests: List<Request>, out_of_date: List<Text> }
 
 // The rows that ask for nothing. Those in `differing` may have been meant to.
 pub data PassedOver { count: Size = 0, differing: List<Text> = [] }
 
-// What a file comes to. Each of its rows is in one of the three.
-pub data Load { requests: List<Request>, passed_over: PassedOver, out_of_date: List<Text> }
+pub data Load { asked: Asked, passed_over: PassedOver }
 
+// Loading has three stages. `each_row` parses the file, each row says whether it asks for a
+// correction, and both kinds are then judged against the register. Those that ask are judged last,
+// so that a malformed row is the first fault to be named. The others needn't be kept until then.
+//
 // The requests are only good for this register, so they have to be performed before it changes.
 pub fn load(register: Register, file: [u8]) -> Load {
-  (asks, passed_over) = read_asks(file, register) catch BadSheet(error) {
+  plan = register.under_review().plan
+  new_columns = plan.new_columns()
+  var asks = List<Ask>(), passed_over = PassedOver {}
+  each_row(file, plan, row => {
+    if row.asks_for_correction() {
+      asks.push(row.to_ask(new_columns))
+    } else {
+      passed_over.add(row, register)
+    }
+  }) catch BadSheet(error) {
     fail Refusal.bad_load(error.reason)
   }
 
-  sort_out(asks, passed_over, register)
+  Load { asked: sort_out(asks, register), passed_over }
+}
+
+// Parses a review of this plan.
+fn each_row<E>(file: [u8], plan: Plan, handle: fn(Row) fails E) {
+  names = header(plan)
+  var sheet = Sheet(file)
+  if sheet.reader.names != names {
+    fail BadSheet { reason: "its header has to be {names.join(",")}" }
+  }
+
+  while sheet.next() {
+    cells = sheet.reader.row
+    word = cells[cells.size - 1]
+    result = Result.from_name(word)
+      else fail sheet.bad_row("has the result \"{word}\", not converts, corrected, stuck or set")
+    handle(Row { id: sheet.id(), source: cells[1], new: cells[2..cells.size - 1], result })
+  }
+}
+
+fn Row.asks_for_correction(self) -> Bool {
+  match @result {
+    :set => true
+    :stuck => not @new.all(cell => looks_empty(cell))
+    :converts | :corrected => false
+  }
+}
+
+fn looks_empty(cell: Str) -> Bool { cell.chars.all(char => char is ' ' | '\t' | '\u{a0}') }
+
+fn Row.to_ask(self, new_columns: [Column]) -> Ask {
+  fields = List.filled_by(@new.size, at => Field { name: new_columns[at].name, text: @new[at] })
+  Ask { id: @id, source: @source, fields }
 }
 
 // The row's record exists, and its source value is spelled just as the row's author saw it.
@@ -76,7 +126,8 @@ spec fn Ask.suits(self, register: Register) -> Bool {
   register.source_of(@id) is some(value) and value.spelling() == @source
 }
 
-fn sort_out(take asks: List<Ask>, take passed_over: PassedOver, register: Register) -> Load {
+// Judges the rows that ask for a correction.
+fn sort_out(take asks: List<Ask>, register: Register) -> Asked {
   // Nothing is corrected but by a row that was written for the value that its record holds now.
   claim if succeeds {
     every request in result.requests {
@@ -109,12 +160,22 @@ fn sort_out(take asks: List<Ask>, take passed_over: PassedOver, register: Regist
     }
   }
 
-  Load { requests, passed_over, out_of_date }
+  Asked { requests, out_of_date }
 }
 
 fn is_up_to_date(id: Str, source: Str, register: Register) -> Bool {
   cells = register.records.get(id) else return false
   cells[register.under_review().start].spelling() == source
+}
+
+// Judges a row that asks for nothing.
+fn PassedOver.add(edit self, row: Row, register: Register) {
+  @count += 1
+  if row.result is :converts | :corrected
+      and is_up_to_date(row.id, row.source, register)
+      and not matches_review(row.id, row.new, register) {
+    @differing.push(row.id)
+  }
 }
 
 // Whether the new cells, however they're spelled, are the values that a review would show now for
@@ -128,44 +189,4 @@ fn matches_review(id: Str, new: [Text], register: Register) -> Bool {
   }
 
   true
-}
-
-fn looks_empty(cell: Str) -> Bool { cell.chars.all(char => char is ' ' | '\t' | '\u{a0}') }
-
-fn asks_for_correction(result: Result, new: [Text]) -> Bool {
-  match result {
-    :set => true
-    :stuck => not new.all(cell => looks_empty(cell))
-    :converts | :corrected => false
-  }
-}
-
-// Returns the rows that ask for a correction, and what there is to say of the others.
-fn read_asks(file: [u8], register: Register) -> (List<Ask>, PassedOver) {
-  plan = register.under_review().plan
-  (names, new_columns) = (header(plan), plan.new_columns())
-  var sheet = Sheet(file), asks = List<Ask>(), passed_over = PassedOver {}
-  if sheet.reader.names != names {
-    fail BadSheet { reason: "its header has to be {names.join(",")}" }
-  }
-
-  while sheet.next() {
-    row = sheet.reader.row
-    (source, new, word) = (row[1], row[2..row.size - 1], row[row.size - 1])
-    result = Result.from_name(word)
-      else fail sheet.bad_row("has the result \"{word}\", not converts, corrected, stuck or set")
-    if asks_for_correction(result, new) {
-      fields = List.filled_by(new.size, at => Field { name: new_columns[at].name, text: new[at] })
-      asks.push(Ask { id: sheet.id(), source, fields })
-    } else {
-      passed_over.count += 1
-      if result is :converts | :corrected
-          and is_up_to_date(sheet.id(), source, register)
-          and not matches_review(sheet.id(), new, register) {
-        passed_over.differing.push(sheet.id())
-      }
-    }
-  }
-
-  (asks, passed_over)
 }
