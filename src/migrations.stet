@@ -30,6 +30,18 @@ pub table Outcome | label: Str {
 
 pub data EndedMigration { plan: Plan, outcome: Outcome }
 
+pub type Standing = under_way | ended(Outcome)
+
+pub fn Standing.label(self) -> Str {
+  match self {
+    :under_way => "under way"
+    :ended(outcome) => outcome.label
+  }
+}
+
+// What a register can tell of any of its migrations, past or present.
+pub data MigrationSummary { plan: read Plan, standing: Standing }
+
 // What's known of a record's new values. It's pending until it has a draft or a correction.
 pub type Verdict = converts([Value]) | corrected([Value]) | stuck(Problem) | pending
 

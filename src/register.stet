@@ -7,7 +7,7 @@ part proofs/register
 
 import bytes { Bytes }
 import ./columns as layout { Column }
-import ./migrations { EndedMigration, Migration, Outcome, Stage }
+import ./migrations { EndedMigration, Migration, MigrationSummary, Outcome, Stage }
 import ./plans { Draft, Plan, Problem }
 import ./refusals { Refusal, StuckRecord }
 import ./values { DateOrder, Value }
@@ -165,18 +165,30 @@ pub fn Register.new(columns: [Column]) -> Register {
   Register { columns, records: Map(), migration: none, history: [] }
 }
 
-// Migrations are numbered from 1, in the order that they began.
-pub fn Register.latest_number(self) -> Size? {
-  count = @history.size + Int(@migration is not none)
-  if count == 0 { none } else { count }
+// Migrations are numbered from 1, in the order that they began. So the latest has this number.
+pub fn Register.migration_count(self) -> Size { @history.size + Int(@migration is not none) }
+
+// The one place that decides which migration a number stands for.
+pub fn Register.find_migration(self, number: Size) -> MigrationSummary {
+  if @history.get(number - 1) is some(ended) {
+    return MigrationSummary { plan: ended.plan, standing: :ended(ended.outcome) }
+  }
+
+  if @migration is some(latest) and number == @migration_count() {
+    return MigrationSummary { plan: latest.plan, standing: :under_way }
+  }
+
+  fail Refusal.no_migration("{number}")
 }
 
+// Claims go by these two and not by `find_migration`, so that they check it.
 pub spec fn Register.is_under_way(self, number: Int) -> Bool {
   @migration is not none and number == @history.size + 1
 }
 
-// Returns none unless that migration has ended.
-pub fn Register.outcome_of(self, number: Size) -> Outcome? { @history.get(number - 1)?.outcome }
+pub spec fn Register.outcome_of(self, number: Size) -> Outcome? {
+  @history.get(number - 1)?.outcome
+}
 
 // Whether backfill has yet to convert this record.
 pub fn Register.needs_backfill(self, id: Str) -> Bool {

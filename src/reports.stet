@@ -37,12 +37,12 @@ pub fn status(register: Register) -> Text {
     "columns: {register.columns.map(column => column.spelling()).join(" ")}",
     "records: {register.records.size.with_commas()}",
   ]
-  for index, ended in register.history {
-    lines.push("migration {index + 1}: {ended.plan.description()} ({ended.outcome.label})")
+  for number in 1..=register.migration_count() {
+    found = register.find_migration(number)
+    lines.push("migration {number}: {found.plan.description()} ({found.standing.label()})")
   }
 
   if register.migration is some(migration) {
-    lines.push("migration {register.history.size + 1}: {migration.plan.description()} (under way)")
     lines.push(stage_line(register))
     lines.push(progress_line(register))
     if migration.date_order is some(order) { lines.push("dates: {order.name}") }

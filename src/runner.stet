@@ -58,7 +58,9 @@ spec fn Runner.has_taken(self, batch: [Text], was: Runner, register: Register) -
 
 // A command that isn't given a number is for whichever migration is latest.
 fn chosen_number(register: Register, given: Size?) -> Size {
-  given else register.latest_number() else fail Refusal.not_migrating
+  if given is some(number) { return number }
+  if register.migration_count() == 0 { fail Refusal.not_migrating }
+  register.migration_count()
 }
 
 pub fn Runner.new(
@@ -104,14 +106,12 @@ pub fn Runner.next_step(edit self, register: Register) -> Step {
     }
   }
 
-  if register.outcome_of(@number) is some(outcome) {
-    return match outcome {
-      :switched => :stay_switched
-      :rolled_back => fail Refusal.was_rolled_back(@number)
-    }
+  match register.find_migration(@number).standing {
+    :ended(:switched) => return :stay_switched
+    :ended(:rolled_back) => fail Refusal.was_rolled_back(@number)
+    :under_way => {}
   }
 
-  if register.latest_number() != @number { fail Refusal.no_migration("{@number}") }
   if register.migration?.stage != :backfilling { return :advance }
   batch = @next_batch(register)
   if not batch.is_empty() { return :backfill(batch) }
@@ -155,10 +155,9 @@ pub fn rollback_requests(register: Register, given: Size? = none) -> List<Reques
   }
 
   number = chosen_number(register, given)
-  match register.outcome_of(number) {
-    none if register.latest_number() == number => [:roll_back]
-    none => fail Refusal.no_migration("{number}")
-    some(:rolled_back) => []
-    some(:switched) => fail Refusal.has_switched(number)
+  match register.find_migration(number).standing {
+    :ended(:switched) => fail Refusal.has_switched(number)
+    :ended(:rolled_back) => []
+    :under_way => [:roll_back]
   }
 }
