@@ -571,7 +571,7 @@ pub fn Register.check_ready(self) {
 
   migration = @under_way()
   if migration.stage is not :backfilling { fail Refusal.out_of_order }
-  if @records.any((id, _) => @needs_backfill(id)) { fail Refusal.out_of_order }
+  if @records.any((id, _) => not migration.drafts.has(id)) { fail Refusal.out_of_order }
   stuck = @stuck_records()
   if not stuck.is_empty() { fail Refusal.held_off(stuck) }
 }
