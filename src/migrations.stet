@@ -133,6 +133,22 @@ pub fn Migration.new_cells(self, id: Str) -> [Value]? {
   if @drafts.get(id) is some(:converted(new)) { new } else { none }
 }
 
+// `new` is what a review shows for the record, which isn't stuck.
+pub spec fn Migration.is_shown_in_review(self, id: Str, cells: [Value], new: [Value]) -> Bool {
+  @preview(id, cells) is :converts(shown) | :corrected(shown) and shown == new
+}
+
+// `new` is the record's correction, or else the conversion of what it holds now.
+pub spec fn Migration.is_up_to_date(self, id: Str, cells: [Value], new: [Value]) -> Bool {
+  if @corrections.get(id) is some(correction) { return correction == new }
+  @draft_for(cells) is :converted(converted) and converted == new
+}
+
+// `new` makes other numbers out of the record's one number, and nobody corrected it to that.
+pub spec fn Migration.cuts_number_unasked(self, id: Str, cells: [Value], new: [Value]) -> Bool {
+  not @corrections.has(id) and cells.get(@start) is some(value) and @plan.has_cut_number(value, new)
+}
+
 // Converts a record's cells. An added column starts past the last cell, and so has no source.
 pub fn Migration.draft_for(self, cells: [Value]) -> Draft {
   // The register's claims go by this function, so this is what ties them to the record's own value.

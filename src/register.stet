@@ -38,6 +38,15 @@ pub type Request =
   | uncorrect(id: Text)
   | order_dates(DateOrder)  // Says how the source values write slash dates.
 
+pub fn Request.begins_or_ends_migration(self) -> Bool { self is :begin(_) | :switch | :roll_back }
+
+// That leaves edits, backfill, corrections and date orders.
+pub spec fn Request.is_within_stage(self) -> Bool {
+  not @begins_or_ends_migration() and self is not :advance
+}
+
+pub spec fn Request.is_edit(self) -> Bool { self is :put(_, _) | :delete(_) }
+
 // Entries hold converted values, so a saved one means the same if the conversion rules change.
 pub type Entry =
   | put(id: Text, cells: Cells, draft: Draft?)
@@ -222,48 +231,38 @@ pub fn Register.stuck_records(self) -> List<StuckRecord> {
   @records.filter_map((id, cells) => @as_stuck(id, cells)).sorted_by(stuck => stuck.id[..])
 }
 
-// Makes the change, and returns the entry to save for it.
+// Makes the change, and returns the entry to save for it. Its claims are grouped by subject.
 pub fn Register.perform(edit self, request: Request) -> Entry {
+  // Every request: it's all or nothing, it keeps the register sound, and applying the entry that it
+  // returns has the same effect.
   claim if fails { identical(self, old self) }
   claim if (old self).drafts_are_current() { @drafts_are_current() }
   claim if (old self).is_sound() { @is_sound() }
-
-  // Applying the entry that it returns has the same effect.
   claim if succeeds and (old self).is_sound() {
     (old self).can_apply(result)
       and (old self).applied(result) is some(after)
       and identical(after, self)
   }
 
-  // Short of the switch, nothing that a migration does can be seen in the records.
-  claim if request is not :switch { @columns == old @columns }
-  claim if request is :begin(_)
-      | :advance
-      | :backfill(_)
-      | :roll_back
-      | :correct(_, _)
-      | :uncorrect(_)
-      | :order_dates(_) {
-    identical(@records, old @records)
-  }
-
-  // An edit touches only its own record.
-  claim if request is :put(id, _) | :delete(id) {
-    every other: Text {
-      other == id or @records.get(other) == (old @records).get(other)
-    }
-  }
-
-  // At every stage of a migration, an edit is accepted just as it would be without one, and it
-  // takes effect.
+  // Edits: at every stage of a migration, one is accepted just as it would be without a migration.
+  // It takes effect, and touches only its own record.
   claim if request is :put(id, fields) { succeeds == (id.size > 0 and can_set(@columns, fields)) }
   claim if request is :put(id, fields) and succeeds {
     @records.get(id) is some(now) and is_edit(now, (old @records).get(id), @columns, fields)
   }
 
   claim if request is :delete(id) { succeeds == (old @records).has(id) and not @records.has(id) }
+  claim if request is :put(id, _) | :delete(id) {
+    every other: Text {
+      other == id or @records.get(other) == (old @records).get(other)
+    }
+  }
 
-  // A migration can always take its next step.
+  // Stages: short of the switch, nothing that a migration does can be seen in the records.
+  claim if request is not :switch { @columns == old @columns }
+  claim if request is not :switch and not request.is_edit() { identical(@records, old @records) }
+
+  // A migration can always take its next step, and nothing within a stage sets it back.
   claim if request is :advance and old @migration is some(was) {
     succeeds == (was.stage is not :backfilling)
       and @migration?.stage == if was.stage is :hidden { Stage.mirrored } else { Stage.backfilling }
@@ -273,29 +272,47 @@ pub fn Register.perform(edit self, request: Request) -> Entry {
     succeeds == (old @records).has(id) and not @needs_backfill(id)
   }
 
-  // Edits, corrections, date orders and backfill never set a migration back.
-  claim if request is :put(_, _)
-      | :delete(_)
-      | :backfill(_)
-      | :correct(_, _)
-      | :uncorrect(_)
-      | :order_dates(_) {
-    @migration?.stage == old @migration?.stage
-  }
-
-  claim if request is :put(_, _)
-        | :delete(_)
-        | :backfill(_)
-        | :correct(_, _)
-        | :uncorrect(_)
-        | :order_dates(_)
-      and @migration?.stage != :hidden {
+  claim if request.is_within_stage() { @migration?.stage == old @migration?.stage }
+  claim if request.is_within_stage() and @migration?.stage != :hidden {
     every id: Text {
       if @needs_backfill(id) { (old self).needs_backfill(id) }
     }
   }
 
-  // A migration that's under way can always be rolled back, and one that has switched can't.
+  // The switch: after backfill, it's only refused by naming exactly the records that won't convert.
+  claim if request is :switch and (old self).drafts_are_current() and (old self).is_ready() {
+    succeeds
+  }
+
+  claim if request is :switch and (old self).is_backfilled() { succeeds or fails :held_off(_) }
+  claim if (old self).drafts_are_current() and fails :held_off(named) { @is_held_off_by(named) }
+
+  // It puts the new columns in their place.
+  claim if request is :switch and succeeds {
+    old @migration is some(migration)
+      and migration.is_splice(@columns, old @columns, migration.plan.new_columns())
+  }
+
+  // It keeps every record, and puts the record's new values in the same place. Those are what a
+  // review showed just before, they aren't stale, and they don't cut a number. Only the second of
+  // the three needs current drafts, so the others hold whichever version's rules did the backfill.
+  claim if request is :switch and succeeds {
+    old @migration is some(migration)
+      and @records.size == old @records.size
+      and every id, cells in old @records {
+        migration.new_cells(id) is some(new)
+          and @records.get(id) is some(now)
+          and migration.is_splice(now, cells, new)
+          and migration.is_shown_in_review(id, cells, new)
+          and (if (old self).drafts_are_current() { migration.is_up_to_date(id, cells, new) })
+          and (if fits(new, migration.plan.new_columns()) {
+            not migration.cuts_number_unasked(id, cells, new)
+          })
+      }
+  }
+
+  // Endings: a migration that's under way can always be rolled back, and one that has switched
+  // can't.
   claim if request is :roll_back {
     succeeds == (old @migration is not none) and @migration is none
   }
@@ -311,66 +328,8 @@ pub fn Register.perform(edit self, request: Request) -> Entry {
     @history == old @history and (if old @migration is some(was) { @migration?.plan == was.plan })
   }
 
-  // Once every record has converted or been corrected, nothing else holds off the switch.
-  claim if request is :switch
-      and old @migration is some(migration)
-      and migration.stage is :backfilling {
-    if (old self).drafts_are_current() and every id, cells in old @records {
-      migration.drafts.has(id)
-        and (migration.draft_for(cells) is :converted(_) or migration.corrections.has(id))
-    } {
-      succeeds
-    }
-  }
-
-  // After backfill, the switch is only refused by naming exactly the records that won't convert.
-  claim if request is :switch and (old self).is_backfilled() { succeeds or fails :held_off(_) }
-  claim if (old self).drafts_are_current() and fails :held_off(named) { @is_held_off_by(named) }
-
-  claim if request is :switch and succeeds {
-    old @migration is some(migration)
-      and migration.is_splice(@columns, old @columns, migration.plan.new_columns())
-  }
-
-  // The switch keeps every record, with its correction in the new columns, or else the conversion
-  // of its latest value.
-  claim if request is :switch and succeeds and (old self).drafts_are_current() {
-    old @migration is some(migration)
-      and @records.size == old @records.size
-      and every id, cells in old @records {
-        @records.get(id) is some(now)
-          and if migration.corrections.get(id) is some(new) {
-            migration.is_splice(now, cells, new)
-          } else {
-            migration.draft_for(cells) is :converted(new) and migration.is_splice(now, cells, new)
-          }
-      }
-  }
-
-  // The switch gives each record what a review showed just before it, and none was shown as stuck.
-  claim if request is :switch and succeeds {
-    old @migration is some(migration) and every id, cells in old @records {
-      migration.preview(id, cells) is :converts(new) | :corrected(new)
-        and @records.get(id) is some(now)
-        and migration.is_splice(now, cells, new)
-    }
-  }
-
-  // Only a correction can make other numbers out of one. This doesn't suppose that the drafts are
-  // current, so it holds whichever version's rules made them.
-  claim if request is :switch and succeeds {
-    old @migration is some(migration) and every id, cells in old @records {
-      migration.new_cells(id) is some(new)
-        and @records.get(id) is some(now)
-        and migration.is_splice(now, cells, new)
-        and if fits(new, migration.plan.new_columns())
-            and cells.get(migration.start) is some(value) {
-              migration.corrections.has(id) or not migration.plan.has_cut_number(value, new)
-            }
-    }
-  }
-
-  // At every stage, any record can be corrected, and it gets the values that were given.
+  // Corrections: at every stage, any record can be corrected, and it gets the values that were
+  // given.
   claim if request is :correct(id, fields) {
     succeeds
       == (@migration is some(migration)
@@ -409,8 +368,8 @@ pub fn Register.perform(edit self, request: Request) -> Entry {
     }
   }
 
-  // An order is accepted at every stage of a migration that makes dates of its source, and no
-  // other.
+  // Date orders: one is accepted at every stage of a migration that makes dates of its source, and
+  // in no other migration.
   claim if request is :order_dates(order) {
     succeeds
         == (@migration is some(migration) and match migration.plan {

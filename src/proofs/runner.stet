@@ -85,13 +85,7 @@ pub fn run_to_the_end(
       for request in edits[made] {
         invariant register.is_sound() and runner.is_in_step(register)
 
-        if request is :put(_, _)
-            | :delete(_)
-            | :advance
-            | :backfill(_)
-            | :correct(_, _)
-            | :uncorrect(_)
-            | :order_dates(_) {
+        if not request.begins_or_ends_migration() {
           _ = register.perform(request) catch _ {}
         }
       }
